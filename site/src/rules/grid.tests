@@ -1,0 +1,9 @@
+const small = Grid { left: -2, top: 5, width: 4, height: 3 }
+
+test "each cell has a number of its own" {
+  index = each(0..12)
+  expect small.has(small.cell_at(index)) and small.index_of(small.cell_at(index)) == index
+}
+
+expect small.cell_at(6) == cell(0, 6)
+expect small.index_of(cell(99, -99)) == 3 and not small.has(cell(2, 5))

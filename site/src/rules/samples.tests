@@ -1,0 +1,25 @@
+// Small kitchens whose answers can be worked out by hand.
+import ./cake { Cake, Crumb }
+import ./grid { Cell }
+import ./kitchen { Drift, Hold, Kitchen }
+import ./powder { Powder }
+import ./stencil
+
+pub const cake_height = 400
+
+// The cake is flat, and moist from 100 cells to the right of its center. The stencil lies on it,
+// and has a slot from 10 to 19 cells to the right of the center.
+pub fn slotted_kitchen() -> Kitchen {
+  Kitchen(
+    Cake(at => Crumb { height: cake_height, is_moist: at.x >= cake.center.x + 100 }),
+    at => if at.is_within(stencil.radius) and at.x is not 10..=19 { 16 } else { -16 },
+    Hold { center: cake.center, height: cake_height },
+  )
+}
+
+// A cell of the table, counted from the cake's center.
+pub fn from_center(x: Int, y: Int) -> Cell { cake.center.plus(Cell { x, y }) }
+
+pub fn pour(edit room: Kitchen, powder: Powder, above: Cell, grains: Int) {
+  for _ in 0..grains { expect room.sift(powder, above, Drift {}) }
+}

@@ -1,0 +1,49 @@
+// A round sheet of paper with holes in it, and the powder that has gathered on top. Its cells are
+// counted from its own center.
+import ./grid { Cell, Grid, cell }
+import ./piles { Piles }
+import ./powder { Powder }
+
+pub const radius = 148
+pub const cells = Grid.around(cell(0, 0), radius + 4)
+
+// How far a cell is from the nearest edge of the paper, in sixteenths of a cell. The cell is solid
+// if that's above zero. The picture draws smooth edges from these same numbers.
+pub type Margin = i32
+pub const margin_per_cell = 16
+
+pub type Stencil { pub readonly margins: List<Margin>, pub readonly load: Piles }
+  claim @margins.size == cells.size() and @load.grains.size == cells.size()
+  // No grain ever lies on a hole.
+  claim every at in 0..cells.size() { @margins[at] > 0 or @load.grains[at].is_empty() }
+
+pub fn Stencil.new(margin_at: fn(Cell) -> Margin) -> Stencil {
+  claim every powder: Powder { result.load.tally.of(powder) == 0 }
+
+  Stencil {
+    margins: List.filled_by(cells.size(), index => margin_at(cells.cell_at(index))),
+    load: Piles(cells.size()),
+  }
+}
+
+pub fn Stencil.is_solid(self, at: Cell) -> Bool {
+  cells.has(at) and @margins[cells.index_of(at)] > 0
+}
+
+pub fn Stencil.pile(self, at: Cell) -> read List<Powder> { @load.grains[cells.index_of(at)] }
+
+pub fn Stencil.add(edit self, at: Cell, powder: Powder) {
+  proved require @is_solid(at)
+
+  @load.add(cells.index_of(at), powder)
+}
+
+pub fn Stencil.take_top(edit self, at: Cell) -> Powder? { @load.take_top(cells.index_of(at)) }
+
+// Brings an edge of the paper this close to a cell. A cell can't be cut away until it's bare.
+pub fn Stencil.trim(edit self, at: Cell, margin: Margin) {
+  proved require margin > 0 or @pile(at).is_empty()
+
+  index = cells.index_of(at)
+  @margins[index] = min(@margins[index], margin)
+}
