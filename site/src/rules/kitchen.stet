@@ -1,7 +1,7 @@
 // Where every grain is. Other modules choose which grains to move and when, but they can only move
 // them by these methods, so the rules here hold whatever they do.
 import ./cake { Cake }
-import ./grid { Cell, Grid, cell }
+import ./grid { Cell, Grid, Side, cell }
 import ./piles { Piles }
 import ./powder { Powder, Tally }
 import ./stencil { Stencil }
@@ -36,6 +36,18 @@ pub type Kitchen {
       == supply
   }
   claim every powder: Powder { @in_sieve.of(powder) >= 0 and @dissolved.of(powder) >= 0 }
+  // Short of cutting the paper from under it, nothing takes a powder off a stencil that's held
+  // within its grip.
+  claim every method except [cut, spill] {
+    every powder: Powder {
+      (old @hold).tilt > powder.grip
+        or @stencil.load.tally.of(powder) >= (old @stencil).load.tally.of(powder)
+    }
+  }
+  // What has dissolved never comes back.
+  claim every method {
+    every powder: Powder { @dissolved.of(powder) >= (old @dissolved).of(powder) }
+  }
 
 pub fn Kitchen.new(take baked: Cake, margin_at: fn(Cell) -> stencil.Margin, hold: Hold) -> Kitchen {
   Kitchen {
@@ -57,6 +69,11 @@ pub fn Kitchen.pile(self, at: Cell) -> read List<Powder> {
   @on_table.grains[table_cells.index_of(at)]
 }
 
+// The height of that pile's top.
+pub fn Kitchen.level(self, at: Cell) -> Int { @cake.height_at(at) + @pile(at).size }
+
+// ## Falling
+
 // The farthest that a grain drifts, in sixteenths of a cell, as it falls through a gap of this many
 // grains.
 pub fn spread(gap: Int) -> Int { max(gap - 48, 0) * 3 / 8 }
@@ -77,6 +94,13 @@ pub fn Kitchen.landing(self, above: Cell, drift: Drift) -> Cell {
 fn nearest_cell(drifted: Int) -> Int { (drifted + 8000).floor_div(16_000) }
 
 fn land(edit on_cake: Piles, edit on_table: Piles, at: Cell, powder: Powder) {
+  claim every kind: Powder {
+    on_cake.tally.of(kind) + on_table.tally.of(kind)
+      == old on_cake.tally.of(kind)
+        + old on_table.tally.of(kind)
+        + (if kind == powder { 1 } else { 0 })
+  }
+
   if cake.covers(at) {
     on_cake.add(cake.cells.index_of(at), powder)
   } else {
@@ -113,4 +137,110 @@ pub fn Kitchen.sift(edit self, powder: Powder, above: Cell, drift: Drift) -> Boo
 
   @in_sieve.add(powder, -1)
   true
+}
+
+// ## Slipping and sliding
+
+// Moves a pile's top grain to the next cell, if the step down is too steep for that powder.
+pub fn Kitchen.slip(edit self, from: Cell, side: Side) -> Bool {
+  spec step_down = old @level(from) - old @level(from.plus(side.step))
+  claim result
+    == (table_cells.has(from)
+      and table_cells.has(from.plus(side.step))
+      and (old @pile(from)).last() is some(top)
+      and step_down > top.repose)
+  claim if not result { identical(self, old self) }
+
+  to = from.plus(side.step)
+  if not table_cells.has(from) or not table_cells.has(to) { return false }
+  powder = @pile(from).last() else return false
+  if @level(from) - @level(to) <= powder.repose { return false }
+
+  _ = if cake.covers(from) {
+    @on_cake.take_top(cake.cells.index_of(from))
+  } else {
+    @on_table.take_top(table_cells.index_of(from))
+  }
+
+  land(edit @on_cake, edit @on_table, to, powder)
+  true
+}
+
+// The same for a pile on the stencil, which spreads over the paper but never leaves it.
+pub fn Kitchen.slip_on_stencil(edit self, from: Cell, side: Side) -> Bool {
+  to = from.plus(side.step)
+  if not @stencil.is_solid(from) or not @stencil.is_solid(to) { return false }
+  powder = @stencil.pile(from).last() else return false
+  if @stencil.pile(from).size - @stencil.pile(to).size <= powder.repose { return false }
+
+  @stencil.shift(from, to)
+  true
+}
+
+// How a slide ended. A grain that fell left the stencil above one cell, and came down on another.
+pub type Slide = held | slid | fell(above: Cell, onto: Cell)
+
+// Slides a pile's top grain along the stencil toward a cell. It drops at the first hole or edge.
+pub fn Kitchen.slide(edit self, from: Cell, toward: Cell, drift: Drift) -> Slide {
+  // A grain slides when the tilt exceeds its grip, and only then.
+  claim (result != :held)
+    == ((old @stencil).pile(from).last() is some(grain) and (old @hold).tilt > grain.grip)
+  claim if result == :held { identical(self, old self) }
+
+  powder = @stencil.pile(from).last() else return :held
+  if @hold.tilt <= powder.grip { return :held }
+
+  end = @stencil.end_of_slide(from, toward)
+  if @stencil.is_solid(end) {
+    @stencil.shift(from, end)
+    return :slid
+  }
+
+  above = end.plus(@hold.center)
+  onto = @landing(above, drift)
+  @spill(from, onto)
+  :fell(above, onto)
+}
+
+// Drops the top grain of a pile on the stencil onto the cake or the table.
+fn Kitchen.spill(edit self, from: Cell, onto: Cell) {
+  powder = @stencil.take_top(from) else return
+  land(edit @on_cake, edit @on_table, onto, powder)
+}
+
+// ## Dissolving
+
+// Dissolves the grain that touches the cake at this cell, if there's fruit there.
+pub fn Kitchen.soak(edit self, at: Cell) {
+  claim if not @cake.is_moist(at) { identical(self, old self) }
+  claim if @cake.is_moist(at) and (old self).pile(at).first() is some(lowest) {
+    @pile(at) == (old self).pile(at)[1..]
+      and @dissolved.of(lowest) == (old @dissolved).of(lowest) + 1
+  }
+
+  if not @cake.is_moist(at) { return }
+  powder = @on_cake.take_bottom(cake.cells.index_of(at)) else return
+  @dissolved.add(powder, 1)
+}
+
+// ## Cutting and tidying
+
+// Brings an edge of the paper this close to one of its cells. If that cuts the cell away, its pile
+// drops straight down.
+pub fn Kitchen.cut(edit self, at: Cell, margin: stencil.Margin) {
+  if not stencil.cells.has(at) { return }
+  while margin <= 0 and not @stencil.pile(at).is_empty() { @spill(at, at.plus(@hold.center)) }
+  @stencil.trim(at, margin)
+}
+
+// Takes a new sheet of paper, unless there's still powder on the old one.
+pub fn Kitchen.change_stencil(edit self, margin_at: fn(Cell) -> stencil.Margin) -> Bool {
+  if Powder.all.any(powder => @stencil.load.tally.of(powder) != 0) { return false }
+  @stencil = Stencil(margin_at)
+  true
+}
+
+// Returns a pile on the table to the sieve.
+pub fn Kitchen.sweep(edit self, at: Cell) {
+  while @on_table.take_top(table_cells.index_of(at)) is some(powder) { @in_sieve.add(powder, 1) }
 }

@@ -36,3 +36,91 @@ test "an empty sieve gives nothing, and the others are still full" {
   expect not room.sift(:sugar, from_center(15, 0), Drift {})
   expect room.sift(:cocoa, from_center(15, 0), Drift {})
 }
+
+test "a pile slips until its step is no taller than its powder can stand" {
+  (powder, left_standing) = each((Powder.sugar, 12), (Powder.matcha, 14))
+  var room = slotted_kitchen()
+  pour(edit room, powder, from_center(15, 0), 20)
+  while room.slip(from_center(15, 0), :near) {}
+
+  expect room.pile(from_center(15, 0)).size == left_standing
+  expect room.pile(from_center(15, 1)).size == 20 - left_standing
+}
+
+test "a grain slips over the cake's rim to the table, and doesn't climb back" {
+  var room = slotted_kitchen()
+  pour(edit room, :sugar, from_center(10, 127), 1)
+  expect room.slip(from_center(10, 127), :near) and room.on_table.tally.total() == 1
+  expect not room.slip(from_center(10, 128), :far)
+}
+
+test "a steep pile spreads over the paper, but not into a hole" {
+  var room = slotted_kitchen()
+  pour(edit room, :sugar, from_center(9, 0), 50)
+  expect not room.slip_on_stencil(cell(9, 0), :right)
+  while room.slip_on_stencil(cell(9, 0), :left) {}
+
+  expect room.stencil.pile(cell(9, 0)).size == 27 and room.stencil.pile(cell(8, 0)).size == 23
+}
+
+test "a grain holds at its grip, and one degree more slides it" {
+  powder = each(Powder.all)
+  var room = slotted_kitchen()
+  pour(edit room, powder, from_center(0, 0), 1)
+  room.move_stencil(Hold { ..room.hold, tilt: powder.grip })
+  expect room.slide(cell(0, 0), cell(5, 0), Drift {}) == :held
+
+  room.move_stencil(Hold { ..room.hold, tilt: powder.grip + 1 })
+  expect room.slide(cell(0, 0), cell(5, 0), Drift {}) == :slid
+  expect room.stencil.pile(cell(5, 0)) == [powder]
+}
+
+test "a sliding grain can't jump a hole" {
+  var room = slotted_kitchen()
+  pour(edit room, :sugar, from_center(0, 0), 1)
+  room.move_stencil(Hold { ..room.hold, tilt: 30 })
+  slot = from_center(10, 0)
+  expect room.slide(cell(0, 0), cell(40, 0), Drift {}) == :fell(slot, slot)
+  expect room.pile(slot) == [:sugar]
+}
+
+test "fruit dissolves the lowest grain, and dry cake dissolves nothing" {
+  var room = slotted_kitchen()
+  room.move_stencil(Hold { center: cell(200, 0), height: 0 })
+  for at in [from_center(99, 0), from_center(100, 0)] {
+    pour(edit room, :cocoa, at, 1)
+    pour(edit room, :sugar, at, 1)
+    room.soak(at)
+  }
+
+  expect room.pile(from_center(99, 0)) == [:cocoa, :sugar]
+  expect room.pile(from_center(100, 0)) == [:sugar] and room.dissolved.of(:cocoa) == 1
+}
+
+test "cutting under a pile drops it, and cutting beside it doesn't" {
+  var room = slotted_kitchen()
+  pour(edit room, :sugar, from_center(0, 0), 3)
+  room.cut(cell(0, 0), 1)
+  expect room.stencil.is_solid(cell(0, 0)) and room.on_cake.tally.total() == 0
+
+  room.cut(cell(0, 0), 0)
+  room.cut(cell(0, 0), 16)
+  expect not room.stencil.is_solid(cell(0, 0)) and room.pile(from_center(0, 0)).size == 3
+}
+
+test "a stencil can't be thrown away with powder on it" {
+  var room = slotted_kitchen()
+  expect room.change_stencil(_ => 16) and room.stencil.is_solid(cell(15, 0))
+  pour(edit room, :sugar, from_center(0, 0), 1)
+  expect not room.change_stencil(_ => -16) and room.stencil.pile(cell(0, 0)) == [:sugar]
+}
+
+test "sweeping returns the table's powder to the sieve, and leaves the cake's" {
+  var room = slotted_kitchen()
+  for at in [from_center(15, 0), from_center(200, 0)] {
+    pour(edit room, :cocoa, at, 5)
+    room.sweep(at)
+  }
+
+  expect room.in_sieve.of(:cocoa) == supply - 5 and room.on_cake.tally.total() == 5
+}

@@ -32,13 +32,45 @@ pub fn Stencil.is_solid(self, at: Cell) -> Bool {
 
 pub fn Stencil.pile(self, at: Cell) -> read List<Powder> { @load.grains[cells.index_of(at)] }
 
+// The first cell on a straight path that isn't solid, or else the path's end.
+pub fn Stencil.end_of_slide(self, from: Cell, to: Cell) -> Cell {
+  claim result == to or not @is_solid(result)
+
+  path = to.minus(from)
+  steps = max(path.x.abs(), path.y.abs())
+  for step in 1..steps {
+    at = cell(from.x + path.x * step / steps, from.y + path.y * step / steps)
+    if not @is_solid(at) { return at }
+  }
+
+  to
+}
+
 pub fn Stencil.add(edit self, at: Cell, powder: Powder) {
   proved require @is_solid(at)
+  claim every kind: Powder {
+    @load.tally.of(kind) == (old @load).tally.of(kind) + (if kind == powder { 1 } else { 0 })
+  }
 
   @load.add(cells.index_of(at), powder)
 }
 
-pub fn Stencil.take_top(edit self, at: Cell) -> Powder? { @load.take_top(cells.index_of(at)) }
+pub fn Stencil.take_top(edit self, at: Cell) -> Powder? {
+  claim result == (old self).pile(at).last()
+  claim every powder: Powder {
+    @load.tally.of(powder) == (old @load).tally.of(powder) - (if result == powder { 1 } else { 0 })
+  }
+
+  @load.take_top(cells.index_of(at))
+}
+
+// Moves a pile's top grain to another part of the paper.
+pub fn Stencil.shift(edit self, from: Cell, to: Cell) {
+  proved require @is_solid(to)
+  claim every powder: Powder { @load.tally.of(powder) == (old @load).tally.of(powder) }
+
+  if @take_top(from) is some(powder) { @add(to, powder) }
+}
 
 // Brings an edge of the paper this close to a cell. A cell can't be cut away until it's bare.
 pub fn Stencil.trim(edit self, at: Cell, margin: Margin) {
