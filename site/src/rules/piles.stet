@@ -14,6 +14,13 @@ fn face_of(pile: [Powder]) -> u32 {
   (u32(min(pile.size, 0x3fff)) << 16) | order
 }
 
+pub fn depth_in(face: u32) -> Int { Int(face >> 16) }
+
+// The grain that's under this many others.
+pub fn grain_in(face: u32, covered_by: Int) -> Powder {
+  Powder.all[Int((face >> (2 * covered_by)) & 3)]
+}
+
 pub type Piles {
   pub readonly grains: List<List<Powder>>,
   pub readonly faces: List<u32>,
@@ -38,9 +45,8 @@ pub fn Piles.new(cell_count: Size) -> Piles {
   }
 }
 
-pub fn Piles.depth(self, at: Size) -> Size { @grains[at].size }
-
-pub fn Piles.top(self, at: Size) -> Powder? { @grains[at].last() }
+// This is quicker than looking at the pile itself, and stops counting at 16,383.
+pub fn Piles.depth(self, at: Int) -> Int { depth_in(@faces[at]) }
 
 pub fn Piles.add(edit self, at: Size, powder: Powder) {
   @grains[at].push(powder)

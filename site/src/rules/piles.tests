@@ -19,4 +19,5 @@ test "a face has a pile's depth and its top eight grains" {
 
   piles.add(0, :cocoa)
   expect piles.faces[0] == 0x9_0002
+  expect grain_in(piles.faces[0], 0) == :cocoa and grain_in(piles.faces[0], 1) == :sugar
 }
