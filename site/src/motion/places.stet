@@ -2,6 +2,9 @@
 import shading { Vec2, round, vec2 }
 import ../rules/grid { Cell, cell, grains_per_cell }
 
+// Stencils are cut and emptied over a board, beside the cake.
+pub const board_center = vec2(176, 24)
+
 pub fn point_of(at: Cell) -> Vec2 { vec2(F32(at.x), F32(at.y)) }
 
 pub fn cell_of(at: Vec2) -> Cell {

@@ -1,0 +1,48 @@
+// Helpers for tests that open the page and look at its picture.
+import shading { Vec2, Vec3, vec2 }
+import test_tabs { BrowserTab, TestColor, css, open_blank_tab, wait }
+import ./picture/view { View }
+
+// The GPU is drawn in software, so drawing stays off until a test wants to look.
+pub fn open_kitchen(width: Int = 800, height: Int = 600) -> BrowserTab {
+  tab = open_blank_tab()
+  tab.add_gpu()
+  tab.resize(width, height)
+  tab.set_frame_rate(15)
+  tab.set_gpu_drawing(false)
+  tab.visit("/")
+  wait(200ms)
+  tab
+}
+
+// The colors in which these places are drawn.
+pub fn look(tab: BrowserTab, places: [Vec3]) -> List<TestColor> {
+  tab.set_gpu_drawing(true)
+  wait(70ms)
+  colors = places.map(place => {
+    (x, y) = pixel_of(tab, place)
+    tab.color_at(css("canvas"), x, y)
+  })
+
+  tab.set_gpu_drawing(false)
+  colors
+}
+
+pub fn pixel_of(tab: BrowserTab, place: Vec3) -> (F64, F64) {
+  box = tab.bounding_box(css("canvas"))
+  view = View(vec2(F32(box.width), F32(box.height)))
+  pixel = (view.project(place) - view.camera.top_left) / view.pixel
+  (F64(pixel.x), F64(pixel.y))
+}
+
+pub fn is_chocolate(color: TestColor) -> Bool {
+  30 < color.r < 130 and color.r > color.g + 12 and color.g >= color.b
+}
+
+pub fn is_wood(color: TestColor) -> Bool {
+  140 < color.r < 215 and color.r > color.g + 25 and color.g > color.b + 25
+}
+
+pub fn is_blue_paint(color: TestColor) -> Bool { 50 < color.b < 130 and color.b > color.r + 20 }
+
+pub fn is_china(color: TestColor) -> Bool { color.b > 170 and color.b > color.r + 5 }
