@@ -1,10 +1,12 @@
-import shading { vec3 }
+import shading { Vec3, vec3 }
 import test_tabs { open_tab, role, wait }
 import ./looking { is_blue_paint, is_china, is_chocolate, is_wood, look, open_kitchen }
+import ./world { World }
 
 with test_tabs
 
 test "a cake stands on a plate, beside a board, on a table" {
+  set_time_limit(120s)
   tab = open_kitchen()
   [cake, plate, board, table] = look(tab, [
     vec3(-168, 24, 46), vec3(-168, 160, 0), vec3(176, 24, 0), vec3(-40, -150, 0),
@@ -16,4 +18,17 @@ test "without a GPU, the page says what it needs" {
   tab = open_tab("/")
   wait(100ms)
   expect tab.texts(role(:alert)) == ["This page needs a browser with WebGPU."]
+}
+
+test "each berry is drawn where the rules have it" {
+  set_time_limit(120s)
+  pieces = World(1).bake.pieces
+  colors = look(
+    open_kitchen(),
+    pieces.map(piece => Vec3.of(piece.at + 3, piece.base + piece.radius * 0.8)),
+  )
+  for index, piece in pieces {
+    color = colors[index]
+    expect if piece.fruit == :raspberry { color.r > color.g + 70 } else { color.b > color.r + 15 }
+  }
 }

@@ -9,6 +9,7 @@ import ../rules/kitchen { table_cells }
 import ../world { World }
 import ./cake
 import ./dust { Dust }
+import ./fruit
 import ./table
 import ./view { View }
 
@@ -22,6 +23,7 @@ pub fn draw(world: World, canvas: HTMLCanvasElement) {
     pass.camera = view.camera
     draw_table(edit pass, view, on_table)
     draw_cake(edit pass, view, world, on_cake)
+    draw_fruit(edit pass, view, world, on_cake)
   })
 }
 
@@ -41,5 +43,21 @@ fn draw_cake(edit pass: RenderPass, view: View, world: World, dust: Dust) {
     :alpha,
     middle => view.square(middle, bake.radius + 3),
     (pixel, _) => look.color_at(view, pixel.position_2d(), dust, 1),
+  )
+}
+
+fn draw_fruit(edit pass: RenderPass, view: View, world: World, dust: Dust) {
+  pieces = gpu.Buffer.of(world.bake.pieces.sorted_by(piece => piece.at.dot(view.near)))
+  pass.draw_quads(
+    pieces,
+    :multiply,
+    piece => view.square(fruit.center_of(piece), piece.radius + 9),
+    (pixel, piece) => fruit.stain_at(piece, view, pixel.position_2d()),
+  )
+  pass.draw_quads(
+    pieces,
+    :alpha,
+    piece => view.square(fruit.center_of(piece), piece.radius + 2),
+    (pixel, piece) => fruit.color_at(piece, view, pixel.position_2d(), dust, 1),
   )
 }
