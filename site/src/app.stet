@@ -2,8 +2,9 @@
 import browser
 import gpu
 import graphics
+import ./motion/places { steps_per_second }
 import ./picture/scene
-import ./world { World, steps_per_second }
+import ./world { World }
 
 const step_ms = 1000.0 / F64(steps_per_second)
 

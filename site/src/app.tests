@@ -1,17 +1,18 @@
 import shading { Vec3, vec3 }
 import test_tabs { open_tab, role, wait }
-import ./looking { is_blue_paint, is_china, is_chocolate, is_wood, look, open_kitchen }
+import ./looking { is_blue_paint, is_china, is_chocolate, is_paper, is_wood, look, open_kitchen }
 import ./world { World }
 
 with test_tabs
 
-test "a cake stands on a plate, beside a board, on a table" {
+test "a cake stands on a plate, beside a board with paper on it" {
   set_time_limit(120s)
   tab = open_kitchen()
-  [cake, plate, board, table] = look(tab, [
-    vec3(-168, 24, 46), vec3(-168, 160, 0), vec3(176, 24, 0), vec3(-40, -150, 0),
+  [cake, plate, board, table, paper] = look(tab, [
+    vec3(-168, 24, 46), vec3(-168, 160, 0), vec3(50, 150, 0), vec3(-40, -150, 0), vec3(176, 24, 4),
   ]) else never
   expect is_chocolate(cake) and is_china(plate) and is_wood(board) and is_blue_paint(table)
+  expect is_paper(paper)
 }
 
 test "without a GPU, the page says what it needs" {

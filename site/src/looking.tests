@@ -46,3 +46,7 @@ pub fn is_wood(color: TestColor) -> Bool {
 pub fn is_blue_paint(color: TestColor) -> Bool { 50 < color.b < 130 and color.b > color.r + 20 }
 
 pub fn is_china(color: TestColor) -> Bool { color.b > 170 and color.b > color.r + 5 }
+
+pub fn is_paper(color: TestColor) -> Bool {
+  color.b > 190 and color.b > color.g + 10 and color.r > 150
+}

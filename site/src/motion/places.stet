@@ -2,6 +2,9 @@
 import shading { Vec2, round, vec2 }
 import ../rules/grid { Cell, cell, grains_per_cell }
 
+pub const steps_per_second = 60
+pub const step_seconds: F32 = 1 / F32(steps_per_second)
+
 // Stencils are cut and emptied over a board, beside the cake.
 pub const board_center = vec2(176, 24)
 

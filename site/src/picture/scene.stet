@@ -3,61 +3,91 @@ import browser
 import gpu
 import graphics { Frame, RenderPass }
 import shading { Vec3, black, smoothstep, vec2 }
-import ../baking/bake
+import ../baking/bake { Bake }
 import ../rules/cake as cake_rules
 import ../rules/kitchen { table_cells }
+import ../rules/stencil
 import ../world { World }
 import ./cake
 import ./dust { Dust }
 import ./fruit
+import ./paper { Paper }
 import ./table
 import ./view { View }
 
+// What every shader needs: how the table is seen, and the things that cast shadows on it.
+data Stage { view: View, paper: Paper }
+
+fn Stage.sun_at(self, place: Vec3) -> F32 { @paper.sun_past(place) }
+
 pub fn draw(world: World, canvas: HTMLCanvasElement) {
   var frame = Frame(canvas)
-  view = View(vec2(F32(frame.width), F32(frame.height)))
+  stage = Stage {
+    view: View(vec2(F32(frame.width), F32(frame.height))),
+    paper: Paper(edit frame, world.room.stencil, world.hand.pose),
+  }
+
   on_table = Dust(edit frame, world.room.on_table, table_cells)
   on_cake = Dust(edit frame, world.room.on_cake, cake_rules.cells)
-
+  on_paper = Dust(edit frame, world.room.stencil.load, stencil.cells)
   frame.render_to_screen(black, (edit pass) => {
-    pass.camera = view.camera
-    draw_table(edit pass, view, on_table)
-    draw_cake(edit pass, view, world, on_cake)
-    draw_fruit(edit pass, view, world, on_cake)
+    pass.camera = stage.view.camera
+    stage.draw_table(edit pass, on_table)
+    stage.draw_cake(edit pass, world.bake, on_cake)
+    stage.draw_fruit(edit pass, world.bake, on_cake)
+    stage.draw_paper(edit pass, on_paper)
   })
 }
 
-fn draw_table(edit pass: RenderPass, view: View, dust: Dust) {
+fn Stage.draw_table(self, edit pass: RenderPass, dust: Dust) {
   pass.fill(pixel => {
-    at = view.unproject(pixel.position_2d(), 0)
-    sun = cake.sun_past(at)
-    color = dust.over(table.color_at(view, at, sun), at, vec2(0, 0), sun)
+    at = @view.unproject(pixel.position_2d(), 0)
+    sun = cake.sun_past(at) * @sun_at(Vec3.of(at, 0))
+    color = dust.over(table.color_at(@view, at, sun), at, vec2(0, 0), sun)
     color * (1 - smoothstep(240, 620, (at - vec2(-90, 0)).length()) * 0.55)
   })
 }
 
-fn draw_cake(edit pass: RenderPass, view: View, world: World, dust: Dust) {
-  look = cake.Look { colors: cake.colors_of(world.bake.flavor), bumps: world.bake.bumps }
+fn Stage.draw_cake(self, edit pass: RenderPass, baked: Bake, dust: Dust) {
+  look = cake.Look { colors: cake.colors_of(baked.flavor), bumps: baked.bumps }
   pass.draw_quads(
     gpu.Buffer.of([Vec3.of(bake.center, bake.height / 2)]),
     :alpha,
-    middle => view.square(middle, bake.radius + 3),
-    (pixel, _) => look.color_at(view, pixel.position_2d(), dust, 1),
+    middle => @view.square(middle, bake.radius + 3),
+    (pixel, _) => {
+      seen = pixel.position_2d()
+      look.color_at(@view, seen, dust, @sun_at(look.place_at(@view, seen)))
+    },
   )
 }
 
-fn draw_fruit(edit pass: RenderPass, view: View, world: World, dust: Dust) {
-  pieces = gpu.Buffer.of(world.bake.pieces.sorted_by(piece => piece.at.dot(view.near)))
+fn Stage.draw_fruit(self, edit pass: RenderPass, baked: Bake, dust: Dust) {
+  pieces = gpu.Buffer.of(baked.pieces.sorted_by(piece => piece.at.dot(@view.near)))
   pass.draw_quads(
     pieces,
     :multiply,
-    piece => view.square(fruit.center_of(piece), piece.radius + 9),
-    (pixel, piece) => fruit.stain_at(piece, view, pixel.position_2d()),
+    piece => @view.square(fruit.center_of(piece), piece.radius + 9),
+    (pixel, piece) => fruit.stain_at(piece, @view, pixel.position_2d()),
   )
   pass.draw_quads(
     pieces,
     :alpha,
-    piece => view.square(fruit.center_of(piece), piece.radius + 2),
-    (pixel, piece) => fruit.color_at(piece, view, pixel.position_2d(), dust, 1),
+    piece => @view.square(fruit.center_of(piece), piece.radius + 2),
+    (pixel, piece) => fruit.color_at(
+      piece,
+      @view,
+      pixel.position_2d(),
+      dust,
+      @sun_at(fruit.center_of(piece)),
+    ),
+  )
+}
+
+fn Stage.draw_paper(self, edit pass: RenderPass, load: Dust) {
+  pass.draw_quads(
+    gpu.Buffer.of([@paper.quad(@view)]),
+    :alpha,
+    quad => quad,
+    (pixel, _) => @paper.color_at(@view, pixel.uv, load, 1),
   )
 }
