@@ -1,6 +1,11 @@
 import shading { Vec3, vec3 }
 import test_tabs { open_tab, role, wait }
-import ./looking { is_blue_paint, is_china, is_chocolate, is_paper, is_wood, look, open_kitchen }
+import ./looking {
+  is_blue_paint, is_china, is_chocolate, is_paper, is_wood, is_cocoa, is_green, is_pink, is_sugar,
+  look, open_kitchen,
+}
+import ./motion/sieves { resting_place }
+import ./rules/powder { Powder }
 import ./world { World }
 
 with test_tabs
@@ -32,4 +37,11 @@ test "each berry is drawn where the rules have it" {
     color = colors[index]
     expect if piece.fruit == :raspberry { color.r > color.g + 70 } else { color.b > color.r + 15 }
   }
+}
+
+test "each sieve holds its own powder" {
+  set_time_limit(120s)
+  heaps = Powder.all.map(powder => resting_place(powder) + vec3(0, 0, 8))
+  [sugar, raspberry, cocoa, matcha] = look(open_kitchen(), heaps) else never
+  expect is_sugar(sugar) and is_pink(raspberry) and is_cocoa(cocoa) and is_green(matcha)
 }

@@ -50,3 +50,15 @@ pub fn is_china(color: TestColor) -> Bool { color.b > 170 and color.b > color.r 
 pub fn is_paper(color: TestColor) -> Bool {
   color.b > 190 and color.b > color.g + 10 and color.r > 150
 }
+
+pub fn is_sugar(color: TestColor) -> Bool {
+  color.b > 180 and color.r >= color.b - 8 and color.g >= color.b - 8
+}
+
+pub fn is_pink(color: TestColor) -> Bool { color.r > color.g + 80 and color.b > color.g + 15 }
+
+pub fn is_cocoa(color: TestColor) -> Bool {
+  80 < color.r < 135 and color.r > color.g + 30 and color.g > color.b + 10
+}
+
+pub fn is_green(color: TestColor) -> Bool { color.g > color.r + 10 and color.g > color.b + 50 }

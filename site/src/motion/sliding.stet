@@ -1,6 +1,7 @@
 // How a tilted stencil sheds its load. Just past a powder's grip only a few patches give way, and
 // the steeper the tilt, the more of them go and the faster they run.
 import shading { Vec2, noise, vec2 }
+import ../rules/grid { Cell }
 import ../rules/kitchen { Kitchen }
 import ../rules/piles { grain_in }
 import ../rules/powder { Powder }
@@ -18,13 +19,16 @@ const roughness: F32 = 8
 // never takes long.
 const heavy_load = 400_000
 
-// `downhill` has a length of 1. Returns the number of grains that fell off.
-pub fn slide(edit room: Kitchen, edit dice: Dice, downhill: Vec2, step: Int) -> Int {
-  if room.hold.tilt <= least_grip { return 0 }
+// A grain that left the paper above one cell, and came down on another.
+pub data Fall { powder: Powder, above: Cell, onto: Cell }
+
+// `downhill` has a length of 1.
+pub fn slide(edit room: Kitchen, edit dice: Dice, downhill: Vec2, step: Int) -> List<Fall> {
+  if room.hold.tilt <= least_grip { return [] }
   one_in = 5 * max(room.stencil.load.tally.total(), heavy_load) / heavy_load
 
   // The low end of each row goes first, so that no grain is moved twice in a step.
-  var loaded = piles_over(0, room.stencil.load, stencil.cells, step), fallen = 0
+  var loaded = piles_over(0, room.stencil.load, stencil.cells, step), fallen = List<Fall>()
   if downhill.x > 0 { loaded.reverse() }
   for index in loaded {
     from = stencil.cells.cell_at(index)
@@ -34,7 +38,10 @@ pub fn slide(edit room: Kitchen, edit dice: Dice, downhill: Vec2, step: Int) -> 
 
     for _ in 0..depth.ceil_div(one_in) {
       run = downhill * dice.between(1, 3 + excess * 1.4) + dice.scatter() * 1.5
-      if room.slide(from, from.plus(cell_of(run)), dice.drift()) is :fell(_, _) { fallen += 1 }
+      powder = grain_in(room.stencil.load.faces[index], 0)
+      if room.slide(from, from.plus(cell_of(run)), dice.drift()) is :fell(above, onto) {
+        fallen.push(Fall { powder, above, onto })
+      }
     }
   }
 

@@ -12,7 +12,7 @@ fn tilted(tilt: Int, downhill: Vec2) -> (Kitchen, Int) {
   }
 
   room.move_stencil(Hold { ..room.hold, tilt })
-  for step in 0..300 { fallen += slide(edit room, edit dice, downhill, step) }
+  for step in 0..300 { fallen += slide(edit room, edit dice, downhill, step).size }
   (room, fallen)
 }
 

@@ -42,6 +42,11 @@ pub fn Paper.quad(self, view: View) -> Quad {
   }
 }
 
+pub fn Paper.place_at(self, uv: Vec2) -> Vec3 {
+  at = corner + uv * width
+  @center + Vec3.of(at, @slope.dot(at))
+}
+
 pub fn Paper.color_at(self, view: View, uv: Vec2, load: Dust, sun: F32) -> Rgba {
   at = corner + uv * width
   margin = @shape.sample(uv).r

@@ -4,38 +4,54 @@ import gpu
 import graphics { Frame, RenderPass }
 import shading { Vec3, black, smoothstep, vec2 }
 import ../baking/bake { Bake }
+import ../motion/specks { Speck }
 import ../rules/cake as cake_rules
-import ../rules/kitchen { table_cells }
+import ../rules/kitchen { supply, table_cells }
+import ../rules/powder { Powder }
 import ../rules/stencil
 import ../world { World }
 import ./cake
 import ./dust { Dust }
+import ./falling
 import ./fruit
 import ./paper { Paper }
+import ./sieve { Sieve }
 import ./table
 import ./view { View }
 
 // What every shader needs: how the table is seen, and the things that cast shadows on it.
-data Stage { view: View, paper: Paper }
+data Stage { view: View, paper: Paper, sieves: [Vec3; 4] }
 
-fn Stage.sun_at(self, place: Vec3) -> F32 { @paper.sun_past(place) }
+fn Stage.sun_at(self, place: Vec3) -> F32 { @paper.sun_past(place) * @sun_past_sieves(place) }
+
+fn Stage.sun_past_sieves(self, place: Vec3) -> F32 {
+  var sun: F32 = 1
+  for k in 0..4 { sun *= sieve.sun_past(@sieves[k], place) }
+  sun
+}
 
 pub fn draw(world: World, canvas: HTMLCanvasElement) {
   var frame = Frame(canvas)
   stage = Stage {
     view: View(vec2(F32(frame.width), F32(frame.height))),
     paper: Paper(edit frame, world.room.stencil, world.hand.pose),
+    sieves: world.sieves.places,
   }
 
   on_table = Dust(edit frame, world.room.on_table, table_cells)
   on_cake = Dust(edit frame, world.room.on_cake, cake_rules.cells)
   on_paper = Dust(edit frame, world.room.stencil.load, stencil.cells)
+  all_sieves = sieves_of(world)
   frame.render_to_screen(black, (edit pass) => {
     pass.camera = stage.view.camera
     stage.draw_table(edit pass, on_table)
     stage.draw_cake(edit pass, world.bake, on_cake)
     stage.draw_fruit(edit pass, world.bake, on_cake)
+    stage.draw_sieves(edit pass, all_sieves.filter(held => held.place.z < bake.height))
+    stage.draw_specks(edit pass, world.specks.under_paper)
     stage.draw_paper(edit pass, on_paper)
+    stage.draw_specks(edit pass, world.specks.over_paper)
+    stage.draw_sieves(edit pass, all_sieves.filter(held => held.place.z >= bake.height))
   })
 }
 
@@ -88,6 +104,37 @@ fn Stage.draw_paper(self, edit pass: RenderPass, load: Dust) {
     gpu.Buffer.of([@paper.quad(@view)]),
     :alpha,
     quad => quad,
-    (pixel, _) => @paper.color_at(@view, pixel.uv, load, 1),
+    (pixel, _) => @paper.color_at(
+      @view,
+      pixel.uv,
+      load,
+      @sun_past_sieves(@paper.place_at(pixel.uv)),
+    ),
+  )
+}
+
+fn sieves_of(world: World) -> List<Sieve> {
+  Powder.all.map(powder => Sieve {
+    powder,
+    place: world.sieves.places[Int(powder)],
+    fullness: F32(world.room.in_sieve.of(powder)) / F32(supply),
+  })
+}
+
+fn Stage.draw_sieves(self, edit pass: RenderPass, held: [Sieve]) {
+  pass.draw_quads(
+    gpu.Buffer.of(held.sorted_by(one => one.place.dot(@view.toward_eye()))),
+    :premultiplied,
+    one => @view.square(one.place, sieve.extent),
+    (pixel, one) => one.color_at(@view, pixel.position_2d()),
+  )
+}
+
+fn Stage.draw_specks(self, edit pass: RenderPass, sample: [Speck]) {
+  pass.draw_quads(
+    gpu.Buffer.of(sample),
+    :alpha,
+    speck => falling.quad(speck, @view),
+    (pixel, speck) => falling.color_at(speck, pixel.uv),
   )
 }

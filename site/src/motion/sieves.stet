@@ -1,0 +1,88 @@
+// There's a sieve for each powder. They wait behind the board, and the chosen one goes where it's
+// aimed.
+import shading { Vec2, Vec3, cos, sin, smoothstep, vec2, vec3 }
+import ../baking/bake
+import ../rules/kitchen { Kitchen }
+import ../rules/powder { Powder }
+import ../rules/stencil
+import ./dice { Dice }
+import ./hand { Pose }
+import ./places { cell_of }
+import ./specks { Specks }
+
+pub const radius: F32 = 30
+pub const grains_each_step = 1200
+
+// A sieve stays in this rectangle, so that its powder always falls on the table.
+const reach = vec2(340, 200)
+
+// It's held this far above the paper or the cake.
+const headroom: F32 = 62
+
+// `places` has the middle of each sieve's mesh.
+pub type Sieves {
+  pub readonly places: [Vec3; 4],
+  pub chosen: Powder = :sugar,
+  pub aim: Vec2? = none,
+  pub is_shaking: Bool = false,
+}
+
+pub fn resting_place(powder: Powder) -> Vec3 { vec3(56 + F32(Int(powder)) * 77, -180, 0) }
+
+pub fn Sieves.new() -> Sieves {
+  var places = [Vec3.zero(); 4]
+  for powder in Powder.all { places[Int(powder)] = resting_place(powder) }
+  Sieves { places }
+}
+
+pub fn Sieves.put_down(edit self) { (@aim, @is_shaking) = (none, false) }
+
+pub fn Sieves.move(edit self, paper: Pose, step: Int) {
+  for powder in Powder.all {
+    place = @places[Int(powder)]
+    @places[Int(powder)] = if powder == @chosen and @aim is some(aim) {
+      place.mix(hover(within_reach(aim), paper) + @shake(step), 0.26)
+    } else {
+      place.mix(homeward(place, resting_place(powder)), 0.1)
+    }
+  }
+}
+
+fn within_reach(aim: Vec2) -> Vec2 { aim.max(reach * -1).min(reach) }
+
+fn hover(at: Vec2, paper: Pose) -> Vec3 {
+  over_paper = smoothstep(70, 20, (at - paper.at).length() - F32(stencil.radius))
+  Vec3.of(at, max(bake.clearance, paper.height_over(at) * over_paper) + headroom)
+}
+
+fn Sieves.shake(self, step: Int) -> Vec3 {
+  beat = F32(step % 1000) * 0.8
+  if @is_shaking { vec3(sin(beat) * 7, 0, cos(beat) * 3) } else { Vec3.zero() }
+}
+
+// A sieve doesn't come down until it's nearly home.
+fn homeward(place: Vec3, home: Vec3) -> Vec3 {
+  Vec3.of(home.xy(), min((place - home).xy().length() * 1.5, place.z))
+}
+
+// Nothing falls until the sieve has been picked up and has nearly reached its aim, so that it
+// leaves no trail on the way there.
+pub fn Sieves.is_sifting(self) -> Bool {
+  aim = @aim else return false
+  place = @places[Int(@chosen)]
+  is_near = (within_reach(aim) - place.xy()).length() < 2 * radius
+  @is_shaking and is_near and place.z > bake.clearance
+}
+
+pub fn Sieves.sift(self, edit room: Kitchen, edit dice: Dice, edit specks: Specks, paper: Pose) {
+  if not @is_sifting() { return }
+  mesh = @places[Int(@chosen)]
+  for grain in 0..grains_each_step {
+    offset = dice.scatter() * radius
+    (above, drift) = (cell_of(mesh.xy() + offset * 1.15), dice.drift())
+    if not room.sift(@chosen, above, drift) { return }
+    if grain % 10 == 0 {
+      specks.add_sifted(room, paper, @chosen, mesh + Vec3.of(offset * 0.85, 0), above, drift)
+    }
+  }
+}
