@@ -1,47 +1,117 @@
-// The kitchen, and all that moves in it.
-import ./baking/bake { Bake }
-import ./baking/cutting
+// The kitchen, and all that moves in it. The baker and the visitor both work through this.
+import shading { Vec2, Vec3 }
+import ./baking/bake { Bake, Flavor }
+import ./baking/cutting { Stroke }
+import ./motion/absence { Absence }
 import ./motion/dice { Dice }
 import ./motion/hand { Hand }
-import ./motion/places { board_center }
+import ./motion/places { board_center, point_of }
 import ./motion/settling
 import ./motion/sieves { Sieves }
 import ./motion/sliding
-import ./motion/specks { Specks }
-import ./rules/kitchen { Kitchen }
+import ./motion/specks { Speck, Specks }
+import ./rules/cake
+import ./rules/grid { cell }
+import ./rules/kitchen { Kitchen, table_cells }
+import ./rules/stencil
 
+// `folds` is how many times the design on this cake repeats. `knife` is a place on the paper.
+// `spilled` counts the grains that have slid onto the cake since the stencil came over it.
 pub type World {
   pub readonly room: Kitchen,
   pub readonly bake: Bake,
+  pub readonly folds: Int,
   pub hand: Hand,
   pub sieves: Sieves = Sieves(),
+  pub knife: Vec2? = none,
+  pub paper_away: Absence = Absence(0.3),
+  pub cake_away: Absence = Absence(0.9),
   pub readonly specks: Specks = Specks {},
-  dice: Dice,
+  pub dice: Dice,
+  spilled: Int = 0,
+  verdict: Verdict? = none,
   steps: Int = 0,
 }
 
+// How the lifting of a loaded stencil turned out.
+pub type Verdict = crisp | landslide(grains: Int)
+
+// It begins with a chocolate cake, and blank paper on the board.
 pub fn World.new(seed: u32) -> World {
   var dice = Dice(seed)
-  (bake, hand) = (Bake(:chocolate, 6, edit dice), Hand(board_center))
-  World { room: Kitchen(bake.cake(), cutting.blank_margin, hand.pose.hold()), bake, hand, dice }
+  folds = 6
+  (baked, holder) = (Bake(:chocolate, folds, edit dice), Hand(board_center))
+  room = Kitchen(baked.cake(), cutting.blank_margin, holder.pose.hold())
+  World { room, bake: baked, folds, hand: holder, dice }
 }
 
 pub fn World.step(edit self) {
   @steps += 1
-  @hand.step()
-  @room.move_stencil(@hand.pose.hold())
+  @paper_away.step()
+  @cake_away.step()
   @specks.step()
+  @move_paper()
   @sieves.move(@hand.pose, @steps)
   @sieves.sift(edit @room, edit @dice, edit @specks, @hand.pose)
   @slide()
   settling.settle(edit @room, edit @dice, @steps)
 }
 
+fn World.move_paper(edit self) {
+  was_clear = @hand.pose.is_clear_of_cake()
+  @hand.step()
+  @room.move_stencil(@hand.pose.hold())
+  if was_clear == @hand.pose.is_clear_of_cake() { return }
+
+  spilled = replace(edit @spilled, 0)
+  if was_clear { return }
+  if spilled > 0 {
+    @verdict = :landslide(spilled)
+  } else if @room.stencil.load.tally.total() > 0 {
+    @verdict = :crisp
+  }
+}
+
 fn World.slide(edit self) {
   paper = @hand.pose
   fallen = sliding.slide(edit @room, edit @dice, paper.lean.normalize_or_zero(), @steps)
+  @spilled += fallen.count(fall => cake.covers(fall.onto))
   for index in 0..fallen.size by 8 + fallen.size / 250 {
     fall = fallen[index]
     @specks.add_dropped(@room, paper, fall.powder, fall.above, fall.onto)
   }
+}
+
+// Each verdict is given once.
+pub fn World.take_verdict(edit self) -> Verdict? { @verdict.take() }
+
+pub fn World.cut(edit self, stroke: Stroke) {
+  @knife = stroke.to.at
+  cutting.cut(edit @room, stroke)
+}
+
+pub fn World.put_knife_down(edit self) {
+  if @knife.take() is not none { cutting.drop_scraps(edit @room) }
+}
+
+// Returns false if there's still powder on the old sheet.
+pub fn World.take_new_sheet(edit self) -> Bool { @room.change_stencil(cutting.blank_margin) }
+
+// A few specks fly home, to show where the powder goes.
+pub fn World.sweep_column(edit self, x: Int) {
+  for y in table_cells.top..table_cells.top + table_cells.height {
+    at = cell(x, y)
+    powder = @room.on_table.grains[table_cells.index_of(at)].last() else continue
+    @room.sweep(at)
+    if @dice.chance(0.06) {
+      to = @sieves.places[Int(powder)] + Vec3.of(@dice.scatter() * 20, 14)
+      @specks.over_paper.push(Speck { powder, from: Vec3.of(point_of(at), 0), to })
+    }
+  }
+}
+
+// A new cake starts a new count, with full sieves. The stencil keeps its holes.
+pub fn World.bring_cake(edit self, flavor: Flavor, folds: Int) {
+  (@bake, @folds) = (Bake(flavor, folds, edit @dice), folds)
+  @room = Kitchen(@bake.cake(), at => @room.stencil.margins[stencil.cells.index_of(at)], @room.hold)
 }

@@ -17,6 +17,7 @@ const speed_per_degree: F32 = 34
 const reach = vec2(210, 70)
 
 const paper_radius = F32(stencil.radius)
+const touching = bake.radius + paper_radius
 const height_on_board: F32 = 4
 
 // `raise` is how far the paper's low edge is above the least height that clears what's below.
@@ -53,7 +54,6 @@ pub fn Pose.slope(self) -> Vec2 {
 
 // The paper climbs as it nears the cake, so that no move can drag it through the fruit.
 pub fn Pose.center(self) -> Vec3 {
-  touching = bake.radius + paper_radius
   over_cake = smoothstep(touching + 60, touching + 2, (@at - bake.center).length())
   lowest = height_on_board + (bake.clearance - height_on_board) * over_cake + @raise
   Vec3.of(point_of(cell_of(@at)), lowest + @slope().length() * paper_radius)
@@ -62,9 +62,13 @@ pub fn Pose.center(self) -> Vec3 {
 // The paper's height above a place on the table, as if it went on forever.
 pub fn Pose.height_over(self, at: Vec2) -> F32 { @center().z + @slope().dot(at - @at) }
 
+// The paper is nearer to the cake than to the board.
 pub fn Pose.is_over_cake(self) -> Bool {
   (@at - bake.center).length() < (@at - board_center).length()
 }
+
+// No part of the paper is above the cake, with some room left for a grain to drift.
+pub fn Pose.is_clear_of_cake(self) -> Bool { (@at - bake.center).length() > touching + 20 }
 
 pub fn Pose.hold(self) -> Hold {
   Hold { center: cell_of(@at), height: in_grains(@center().z), tilt: @tilt() }

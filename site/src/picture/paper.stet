@@ -14,9 +14,9 @@ const corner = vec2(F32(cells.left), F32(cells.top)) - 0.5
 const width = F32(cells.width)
 
 // `shape` has a pixel for each cell. Its red is the margin, and its green says whether it's solid.
-pub data Paper { center: Vec3, slope: Vec2, shape: Texture }
+pub data Paper { center: Vec3, slope: Vec2, shape: Texture, opacity: F32 }
 
-pub fn Paper.new(edit frame: Frame, sheet: Stencil, pose: Pose) -> Paper {
+pub fn Paper.new(edit frame: Frame, sheet: Stencil, pose: Pose, opacity: F32) -> Paper {
   margins = gpu.Buffer.of(sheet.margins)
   shape = frame.render_to_texture(
     cells.width,
@@ -31,7 +31,7 @@ pub fn Paper.new(edit frame: Frame, sheet: Stencil, pose: Pose) -> Paper {
     }),
   )
 
-  Paper { center: pose.center(), slope: pose.slope(), shape }
+  Paper { center: pose.center(), slope: pose.slope(), shape, opacity }
 }
 
 pub fn Paper.quad(self, view: View) -> Quad {
@@ -56,7 +56,7 @@ pub fn Paper.color_at(self, view: View, uv: Vec2, load: Dust, sun: F32) -> Rgba 
   fibers = noise(at * 0.9) * 0.05 + noise(at / 19) * 0.06
   bare = lit(tint * (0.92 + fibers), normal_of(@slope), sun)
   color = load.over(bare, at, @slope, sun) * (1 + bevel * saturate(1.3 - margin) * 0.55)
-  color.with_alpha(view.coverage(-margin * 1.3))
+  color.with_alpha(view.coverage(-margin * 1.3) * @opacity)
 }
 
 // The share of the window's light that gets past the paper to a place below it. The shadow blurs
@@ -66,5 +66,5 @@ pub fn Paper.sun_past(self, place: Vec3) -> F32 {
   gap = max(@center.z + @slope.dot(offset) - place.z, 0)
   uv = (offset - shadow_slant * (gap * 0.6) - corner) / width
   within = saturate((0.5 - (uv - 0.5).length()) * width / (3 + gap * 0.15) + 0.4)
-  1 - @shape.sample(uv, log2(1 + min(gap, 70) * 0.09)).g * within * 0.8
+  1 - @shape.sample(uv, log2(1 + min(gap, 70) * 0.09)).g * within * @opacity * 0.8
 }

@@ -2,7 +2,7 @@
 import browser
 import gpu
 import graphics { Frame, RenderPass }
-import shading { Vec3, black, smoothstep, vec2 }
+import shading { Vec3, black, mix, smoothstep, vec2 }
 import ../baking/bake { Bake }
 import ../motion/specks { Speck }
 import ../rules/cake as cake_rules
@@ -34,7 +34,7 @@ pub fn draw(world: World, canvas: HTMLCanvasElement) {
   var frame = Frame(canvas)
   stage = Stage {
     view: View(vec2(F32(frame.width), F32(frame.height))),
-    paper: Paper(edit frame, world.room.stencil, world.hand.pose),
+    paper: Paper(edit frame, world.room.stencil, world.hand.pose, 1 - world.paper_away.amount),
     sieves: world.sieves.places,
   }
 
@@ -44,9 +44,14 @@ pub fn draw(world: World, canvas: HTMLCanvasElement) {
   all_sieves = sieves_of(world)
   frame.render_to_screen(black, (edit pass) => {
     pass.camera = stage.view.camera
-    stage.draw_table(edit pass, on_table)
+    stage.draw_table(edit pass, on_table, world.cake_away.amount)
+
+    // A cake that's being served goes up and out of the picture, as the camera goes down.
+    pass.camera.top_left.y += world.cake_away.amount.powi(3) * (stage.view.camera.size.y + 200)
     stage.draw_cake(edit pass, world.bake, on_cake)
     stage.draw_fruit(edit pass, world.bake, on_cake)
+    pass.camera = stage.view.camera
+
     stage.draw_sieves(edit pass, all_sieves.filter(held => held.place.z < bake.height))
     stage.draw_specks(edit pass, world.specks.under_paper)
     stage.draw_paper(edit pass, on_paper)
@@ -55,10 +60,10 @@ pub fn draw(world: World, canvas: HTMLCanvasElement) {
   })
 }
 
-fn Stage.draw_table(self, edit pass: RenderPass, dust: Dust) {
+fn Stage.draw_table(self, edit pass: RenderPass, dust: Dust, cake_away: F32) {
   pass.fill(pixel => {
     at = @view.unproject(pixel.position_2d(), 0)
-    sun = cake.sun_past(at) * @sun_at(Vec3.of(at, 0))
+    sun = mix(cake.sun_past(at), 1, smoothstep(0.1, 0.7, cake_away)) * @sun_at(Vec3.of(at, 0))
     color = dust.over(table.color_at(@view, at, sun), at, vec2(0, 0), sun)
     color * (1 - smoothstep(240, 620, (at - vec2(-90, 0)).length()) * 0.55)
   })
