@@ -2,6 +2,7 @@
 import browser
 import gpu
 import graphics
+import ./baking/baker { Baker }
 import ./motion/places { steps_per_second }
 import ./picture/scene
 import ./world { World }
@@ -28,7 +29,7 @@ task find_gpu {
 task play {
   run while @screen is some(canvas)
 
-  var world = World(1)
+  var world = World(1), baker = Baker(edit world)
   var last_frame = await Window.next_frame(), unspent = step_ms / 4.0
   loop {
     now = await Window.next_frame()
@@ -38,6 +39,7 @@ task play {
     // Steps are all the same length. A hidden tab gets no frames, so the gap is limited.
     unspent = min(unspent + elapsed, 4.25 * step_ms)
     while unspent >= step_ms {
+      baker.step(edit world)
       world.step()
       unspent -= step_ms
     }

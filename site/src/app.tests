@@ -1,4 +1,4 @@
-import shading { Vec3, vec3 }
+import shading { Vec3, vec2, vec3 }
 import test_tabs { open_tab, role, wait }
 import ./looking {
   is_blue_paint, is_china, is_chocolate, is_paper, is_wood, is_cocoa, is_green, is_pink, is_sugar,
@@ -10,11 +10,11 @@ import ./world { World }
 
 with test_tabs
 
-test "a cake stands on a plate, beside a board with paper on it" {
+test "a cake stands on a plate, beside a board with lace on it" {
   set_time_limit(120s)
   tab = open_kitchen()
   [cake, plate, board, table, paper] = look(tab, [
-    vec3(-168, 24, 46), vec3(-168, 160, 0), vec3(50, 150, 0), vec3(-40, -150, 0), vec3(176, 24, 4),
+    vec3(-168, 24, 46), vec3(-168, 160, 0), vec3(42, 150, 0), vec3(-40, -150, 0), vec3(176, 150, 4),
   ]) else never
   expect is_chocolate(cake) and is_china(plate) and is_wood(board) and is_blue_paint(table)
   expect is_paper(paper)
@@ -44,4 +44,24 @@ test "each sieve holds its own powder" {
   heaps = Powder.all.map(powder => resting_place(powder) + vec3(0, 0, 8))
   [sugar, raspberry, cocoa, matcha] = look(open_kitchen(), heaps) else never
   expect is_sugar(sugar) and is_pink(raspberry) and is_cocoa(cocoa) and is_green(matcha)
+}
+
+test "left alone, the baker dusts the paper, and lifts it off a print in two colors" {
+  set_time_limit(240s)
+  tab = open_kitchen()
+  (unpierced, on_plate) = (vec2(-168 - 47, 24 + 47), vec3(-168 - 20, 24 + 137, 0))
+  wait(6s)
+  [load, shaded] = look(tab, [Vec3.of(unpierced, 62), on_plate]) else never
+  expect is_sugar(load)
+
+  // The doily has a hole at its center, and a ring of them 120 from there.
+  wait(10s)
+  [eye, ring, between, sunny] = look(tab, [
+    vec3(-168, 24, 46),
+    vec3(-168 + 120, 24, 44),
+    Vec3.of(unpierced, 46),
+    on_plate,
+  ]) else never
+  expect is_sugar(eye) and is_pink(ring) and is_chocolate(between)
+  expect sunny.g > shaded.g + 20
 }

@@ -23,6 +23,8 @@ pub table Flavor | title: Str          | fruits: [Fruit; 2] {
   velvet         | "red velvet cake"   | [:orange, :blueberry]
 }
 
+pub fn Flavor.next(self) -> Flavor { Flavor.all[(Int(self) + 1) % Flavor.all.size] }
+
 // An orange is a flat slice, and the others are balls that are half sunk in the cake.
 pub table Fruit | radius: F32 {
   blueberry     | 6.5

@@ -17,7 +17,7 @@ pub const grains_each_step = 1200
 const reach = vec2(340, 200)
 
 // It's held this far above the paper or the cake.
-const headroom: F32 = 62
+const headroom: F32 = 84
 
 // `places` has the middle of each sieve's mesh.
 pub type Sieves {

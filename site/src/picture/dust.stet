@@ -7,7 +7,7 @@ import ../rules/piles { Piles, depth_in, grain_in, visible_grains }
 import ../rules/powder { Powder }
 import ./light { lit, normal_of }
 
-const colors: [Rgb; 4] = [srgb(0xfffdf8), srgb(0xec4f7c), srgb(0x6f3d22), srgb(0x93b548)]
+const colors: [Rgb; 4] = [srgb(0xf8f5f0), srgb(0xec4f7c), srgb(0x6f3d22), srgb(0x93b548)]
 
 pub fn color_of(powder: Powder) -> Rgb { colors[Int(powder)] }
 

@@ -42,10 +42,11 @@ pub fn Paper.quad(self, view: View) -> Quad {
   }
 }
 
-pub fn Paper.place_at(self, uv: Vec2) -> Vec3 {
-  at = corner + uv * width
-  @center + Vec3.of(at, @slope.dot(at))
+pub fn Paper.place_of(self, on_paper: Vec2) -> Vec3 {
+  @center + Vec3.of(on_paper, @slope.dot(on_paper))
 }
+
+pub fn Paper.place_at(self, uv: Vec2) -> Vec3 { @place_of(corner + uv * width) }
 
 pub fn Paper.color_at(self, view: View, uv: Vec2, load: Dust, sun: F32) -> Rgba {
   at = corner + uv * width

@@ -2,7 +2,7 @@
 import browser
 import gpu
 import graphics { Frame, RenderPass }
-import shading { Vec3, black, mix, smoothstep, vec2 }
+import shading { Vec2, Vec3, black, mix, smoothstep, vec2 }
 import ../baking/bake { Bake }
 import ../motion/specks { Speck }
 import ../rules/cake as cake_rules
@@ -14,6 +14,7 @@ import ./cake
 import ./dust { Dust }
 import ./falling
 import ./fruit
+import ./knife
 import ./paper { Paper }
 import ./sieve { Sieve }
 import ./table
@@ -55,6 +56,7 @@ pub fn draw(world: World, canvas: HTMLCanvasElement) {
     stage.draw_sieves(edit pass, all_sieves.filter(held => held.place.z < bake.height))
     stage.draw_specks(edit pass, world.specks.under_paper)
     stage.draw_paper(edit pass, on_paper)
+    if world.knife is some(tip) { stage.draw_knife(edit pass, tip) }
     stage.draw_specks(edit pass, world.specks.over_paper)
     stage.draw_sieves(edit pass, all_sieves.filter(held => held.place.z >= bake.height))
   })
@@ -115,6 +117,15 @@ fn Stage.draw_paper(self, edit pass: RenderPass, load: Dust) {
       load,
       @sun_past_sieves(@paper.place_at(pixel.uv)),
     ),
+  )
+}
+
+fn Stage.draw_knife(self, edit pass: RenderPass, on_paper: Vec2) {
+  pass.draw_quads(
+    gpu.Buffer.of([@view.project(@paper.place_of(on_paper))]),
+    :premultiplied,
+    tip => knife.quad(tip),
+    (pixel, tip) => knife.color_at(@view, pixel.position_2d() - tip),
   )
 }
 

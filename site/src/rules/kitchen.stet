@@ -76,13 +76,13 @@ pub fn Kitchen.level(self, at: Cell) -> Int { @cake.height_at(at) + @pile(at).si
 
 // The farthest that a grain drifts, in sixteenths of a cell, as it falls through a gap of this many
 // grains.
-pub fn spread(gap: Int) -> Int { max(gap - 48, 0) * 3 / 8 }
+pub fn spread(gap: Int) -> Int { max(gap - 88, 0) * 3 / 8 }
 
 // A higher stencil never gives a sharper print, and once it's clear of the cake, each cell's worth
 // of height blurs the print more.
 pub proof fn higher_spreads_more(low: Int, high: Int) {
   claim if low <= high { spread(low) <= spread(high) }
-  claim if 48 <= low and low + grid.grains_per_cell <= high { spread(low) < spread(high) }
+  claim if 88 <= low and low + grid.grains_per_cell <= high { spread(low) < spread(high) }
 }
 
 // Where a grain comes down if it passes the stencil's height above this cell.

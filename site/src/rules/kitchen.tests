@@ -26,7 +26,7 @@ test "a grain drifts only as far as the stencil's height allows" {
   (slot, drift) = (from_center(15, 0), Drift { x: 1000, y: -500 })
   expect room.landing(slot, drift) == slot
 
-  room.move_stencil(Hold { center: cake.center, height: cake_height + 48 + 256 })
+  room.move_stencil(Hold { center: cake.center, height: cake_height + 88 + 256 })
   expect room.landing(slot, drift) == from_center(21, -3)
 }
 

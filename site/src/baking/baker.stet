@@ -1,0 +1,65 @@
+// The baker works through a list of chores. On duty, there's always another cake to decorate. Off
+// duty, the baker only runs the visitor's errands.
+import shading { Vec2 }
+import ../world { World }
+import ./chores { Chore, careful_tilt }
+import ./lace
+import ./recipes
+
+// `steps` is how long the first of the chores has taken so far.
+pub type Baker { pub readonly is_on_duty: Bool, chores: List<Chore>, steps: Int = 0 }
+
+pub fn Baker.new(edit world: World) -> Baker {
+  for stroke in lace.design(:doily, world.folds, edit world.dice) { world.cut(stroke) }
+  world.put_knife_down()
+  Baker { is_on_duty: true, chores: recipes.opening() }
+}
+
+pub fn Baker.step(edit self, edit world: World) {
+  if @chores.is_empty() and @is_on_duty { @chores = next_cake(edit world) }
+  if @chores.is_empty() { return }
+
+  if @chores[0].work(edit world, @steps) {
+    _ = @chores.remove(0)
+    @steps = 0
+  } else {
+    @steps += 1
+  }
+}
+
+// What the baker is doing, if anything.
+pub fn Baker.doing(self, world: World) -> Text? {
+  if @chores.is_empty() { none } else { @chores[0].title(world) }
+}
+
+fn next_cake(edit world: World) -> List<Chore> {
+  (flavor, folds) = (world.bake.flavor.next(), world.dice.pick([6, 7, 8]))
+  recipes.take_off(careful_tilt)
+    + recipes.new_cake(flavor, folds)
+    + recipes.decorate(flavor, folds, edit world.dice)
+}
+
+// Drops whatever is in hand, goes off duty, and does these instead.
+pub fn Baker.ask(edit self, edit world: World, take errands: List<Chore>) {
+  if @is_on_duty { world.sieves.put_down() }
+  if not @chores.is_empty() {
+    world.put_knife_down()
+    world.hand.goal.lean = Vec2.zero()
+    (world.paper_away.is_wanted, world.cake_away.is_wanted) = (false, false)
+  }
+
+  (@is_on_duty, @chores, @steps) = (false, errands, 0)
+}
+
+// The baker takes up the cake that's there if it's still bare, and otherwise fetches another.
+pub fn Baker.resume(edit self, edit world: World) {
+  var plan = List<Chore>()
+  if world.room.on_cake.tally.total() == 0 {
+    plan = recipes.take_off(careful_tilt)
+      + recipes.decorate(world.bake.flavor, world.folds, edit world.dice)
+  }
+
+  @ask(edit world, plan)
+  world.sieves.put_down()
+  @is_on_duty = true
+}

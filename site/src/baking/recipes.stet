@@ -1,0 +1,57 @@
+// The baker's plans: which stencils and powders go on each cake, and in what order.
+import ../motion/dice { Dice }
+import ../rules/powder { Powder }
+import ./bake { Flavor }
+import ./chores { Chore, Zone, careful_tilt }
+import ./lace { Pattern }
+
+const whole = Zone { from: 0, to: 126 }
+const middle = Zone { from: 0, to: 68 }
+const border = Zone { from: 72, to: 126 }
+
+// The first cake's stencil is already cut, so that there's a print to see within seconds.
+pub fn opening() -> List<Chore> {
+  [
+    :admire(0.8),
+    :lay(0),
+    :sift(:sugar, Zone { from: 0, to: 84 }),
+    :sift(:raspberry, Zone { from: 90, to: 126 }),
+  ]
+    + take_off(careful_tilt)
+    + [:admire(3)]
+}
+
+pub fn take_off(tilt: F32) -> List<Chore> { [:lift(tilt), :carry_off, :tip] }
+
+pub fn new_stencil(pattern: Pattern, folds: Int, edit dice: Dice) -> List<Chore> {
+  [:fetch_paper, :cut(pattern, lace.design(pattern, folds, edit dice))]
+}
+
+pub fn new_cake(flavor: Flavor, folds: Int) -> List<Chore> { [:sweep, :serve(flavor, folds)] }
+
+// Broad shapes in two colors go on first, and then fine lace in whichever shows best on this cake.
+pub fn decorate(flavor: Flavor, folds: Int, edit dice: Dice) -> List<Chore> {
+  (inner, outer, finish) = dice.pick(palettes(flavor))
+  broad = dice.pick([Pattern.blossom, :blossom, :pinwheel, :hearts])
+  fine = dice.pick([Pattern.doily, :doily, :snowflake, :wreath])
+  raise: F32 = if dice.chance(0.4) { dice.between(30, 45) } else { 0 }
+  new_stencil(broad, folds, edit dice)
+    + [:lay(raise), :sift(inner, middle), :sift(outer, border)]
+    + take_off(tilt_for(min(inner.grip, outer.grip), edit dice))
+    + new_stencil(fine, folds, edit dice)
+    + [:lay(0), :sift(finish, whole)]
+    + take_off(tilt_for(finish.grip, edit dice))
+    + [:admire(4)]
+}
+
+table palettes(flavor: Flavor) -> List<(Powder, Powder, Powder)> {
+  :chocolate or :fudge => [(:raspberry, :matcha, :sugar), (:matcha, :raspberry, :sugar)]
+  :sponge              => [(:sugar, :raspberry, :cocoa), (:raspberry, :cocoa, :sugar)]
+  :cheesecake          => [(:raspberry, :matcha, :cocoa), (:matcha, :raspberry, :cocoa)]
+  :velvet              => [(:raspberry, :matcha, :sugar), (:cocoa, :raspberry, :sugar)]
+}
+
+// Now and then the baker's hand slips.
+fn tilt_for(grip: Int, edit dice: Dice) -> F32 {
+  if dice.chance(0.22) { F32(grip) + dice.between(2.5, 4) } else { careful_tilt }
+}
