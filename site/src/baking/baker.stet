@@ -27,6 +27,10 @@ pub fn Baker.step(edit self, edit world: World) {
   }
 }
 
+pub fn Baker.is_busy(self) -> Bool { not @chores.is_empty() }
+
+pub fn Baker.is_sifting(self) -> Bool { @is_busy() and @chores[0] is :sift(_, _) }
+
 // What the baker is doing, if anything.
 pub fn Baker.doing(self, world: World) -> Text? {
   if @chores.is_empty() { none } else { @chores[0].title(world) }
@@ -41,8 +45,8 @@ fn next_cake(edit world: World) -> List<Chore> {
 
 // Drops whatever is in hand, goes off duty, and does these instead.
 pub fn Baker.ask(edit self, edit world: World, take errands: List<Chore>) {
-  if @is_on_duty { world.sieves.put_down() }
-  if not @chores.is_empty() {
+  if @is_busy() {
+    world.sieves.put_down()
     world.put_knife_down()
     world.hand.goal.lean = Vec2.zero()
     (world.paper_away.is_wanted, world.cake_away.is_wanted) = (false, false)
@@ -61,5 +65,6 @@ pub fn Baker.resume(edit self, edit world: World) {
 
   @ask(edit world, plan)
   world.sieves.put_down()
+  world.put_knife_down()
   @is_on_duty = true
 }

@@ -30,7 +30,7 @@ pub type Chore =
 pub const careful_tilt: F32 = 5
 const careful_speed: F32 = 180
 
-const carrying_raise: F32 = 14
+pub const carrying_raise: F32 = 14
 
 // Paper is tilted toward the baker, who can then see what's on it.
 pub const downhill = vec2(0.6, 0.8)

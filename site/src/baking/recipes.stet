@@ -5,7 +5,7 @@ import ./bake { Flavor }
 import ./chores { Chore, Zone, careful_tilt }
 import ./lace { Pattern }
 
-const whole = Zone { from: 0, to: 126 }
+pub const whole = Zone { from: 0, to: 126 }
 const middle = Zone { from: 0, to: 68 }
 const border = Zone { from: 72, to: 126 }
 

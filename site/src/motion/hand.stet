@@ -28,8 +28,10 @@ pub type Hand { pub goal: Pose, pub readonly pose: Pose, velocity: Vec2 = Vec2.z
 
 pub fn Hand.new(at: Vec2) -> Hand { Hand { goal: Pose { at }, pose: Pose { at } } }
 
+pub fn within_reach(at: Vec2) -> Vec2 { at.max(reach * -1).min(reach) }
+
 pub fn Hand.step(edit self) {
-  wanted = (@goal.at.max(reach * -1).min(reach) - @pose.at) * 7
+  wanted = (within_reach(@goal.at) - @pose.at) * 7
   @velocity = @velocity.mix(wanted, 0.4)
   @pose.at += @velocity * step_seconds
   @pose.raise += (@goal.raise - @pose.raise) * 0.07

@@ -1,0 +1,156 @@
+import shading { Vec3, vec3 }
+import ./motion/dice { Dice }
+import ./motion/places { board_center }
+import ./rules/grid { cell }
+import ./rules/kitchen { supply }
+import ./rules/piles { Piles }
+
+fn Game.run_for(edit self, steps: Int) {
+  for _ in 0..steps { @step() }
+}
+
+fn Game.point_at(edit self, place: Vec3) {
+  camera = @view.camera
+  @handle(:point((@view.project(place) - camera.top_left) / camera.size))
+}
+
+fn Game.run_errand(edit self, errand: Errand) {
+  @handle(:run(errand))
+  for _ in 0..1500 {
+    if @baker.is_busy() { @step() }
+  }
+
+  expect not @baker.is_busy()
+}
+
+// The doily is on the cake, with a spot of sugar at its center.
+fn loaded() -> Game {
+  var game = Game(1)
+  game.run_errand(:lift_or_lay)
+  game.point_at(vec3(-168, 24, 61))
+  game.handle(:press)
+  game.run_for(40)
+  game.handle(:release)
+  game
+}
+
+fn Game.drag_to_board(edit self, steps: Int) {
+  @handle(:choose(:hand))
+  @handle(:press)
+  for step in 1..=steps {
+    @point_at(vec3(-168 + 344 * F32(step) / F32(steps), 24, 61))
+    @step()
+  }
+
+  @handle(:release)
+  @run_for(240)
+}
+
+test "a tap takes over from the baker, and drops a puff of powder under the pointer" {
+  var game = Game(1)
+  game.view = View(each(vec2(1600, 900), vec2(400, 800)))
+  game.handle(:choose(:sieve(:matcha)))
+  game.point_at(vec3(-220, 70, 46))
+  for request in [Request.press, :release, :point(none)] { game.handle(request) }
+  game.run_for(120)
+
+  expect not game.baker.is_on_duty and game.world.sieves.aim is none
+  expect 5000 < game.world.room.on_cake.tally.of(:matcha) < 20_000
+  expect not game.world.room.pile(cell(-220, 70)).is_empty()
+}
+
+test "pressing a sieve on the table picks it up, and spills nothing" {
+  var game = Game(1)
+  game.point_at(vec3(210, -180, 10))
+  game.handle(:press)
+  game.run_for(30)
+  expect game.visitor.tool == :sieve(:cocoa) and game.world.room.in_sieve.total() == 4 * supply
+}
+
+test "a slow drag is crisp and a snatch is a landslide, and either way the paper is tipped out" {
+  is_slow = each(true, false)
+  var game = loaded()
+  game.drag_to_board(if is_slow { 130 } else { 25 })
+  verdict = game.world.take_verdict()
+  expect if is_slow { verdict == some(:crisp) } else { verdict is some(:landslide(_)) }
+  expect game.world.room.stencil.load.tally.total() == 0
+}
+
+test "a stencil that's let go a little off center stays there, and one that's nearly centered lines up" {
+  (dragged, rests_at) = each((30, -138), (8, -168), (120, -168))
+  var game = loaded()
+  game.handle(:choose(:hand))
+  game.handle(:press)
+  game.point_at(vec3(-168 + F32(dragged), 24, 61))
+  game.run_for(30)
+  game.handle(:release)
+  game.run_for(120)
+  expect game.world.room.hold.center == cell(rests_at, 24) and game.world.room.hold.tilt == 0
+}
+
+test "the knife cuts where it's dragged, even on tilted paper, and the cut is repeated" {
+  var game = Game(1)
+  game.run_errand(:new_stencil(:blank))
+  game.handle(:hold_at_tilt(each(0, 20)))
+  game.run_for(90)
+  for x in 40..80 by 4 {
+    at = board_center + vec2(F32(x), 0)
+    game.point_at(Vec3.of(at, game.world.hand.pose.height_over(at)))
+    if x == 40 { game.handle(:press) }
+    game.step()
+  }
+
+  paper = game.world.room.stencil
+  expect not paper.is_solid(cell(60, 0)) and not paper.is_solid(cell(-30, 52))
+  expect paper.is_solid(cell(60, 5)) and paper.is_solid(cell(34, 0)) and paper.is_solid(cell(82, 0))
+}
+
+test "the tilt that's asked for is the one that the rules see" {
+  var game = loaded()
+  load = game.world.room.stencil.load.tally.total()
+  game.handle(:hold_at_tilt(7))
+  game.run_for(120)
+  expect game.world.room.hold.tilt == 7 and game.world.room.stencil.load.tally.total() == load
+
+  game.handle(:hold_at_tilt(12))
+  game.run_for(120)
+  expect game.world.room.stencil.load.tally.total() < load
+}
+
+fn grains_in(heaps: Piles) -> Int { heaps.grains.sum(pile => pile.size) }
+
+test "whatever the visitor does in the middle of whatever the baker does, every grain can be found" {
+  set_time_limit(5m)
+  var game = Game(1), luck = Dice(u32(each(1..4)))
+  for _ in 0..150 {
+    game.handle(:point(vec2(luck.between(-0.2, 1.2), luck.between(-0.2, 1.2))))
+    game.handle(luck.pick([
+      Request.press,
+      :press,
+      :press,
+      :release,
+      :release,
+      :point(none),
+      :toggle_baker,
+      :choose(luck.pick([Tool.knife, :hand, :sieve(:sugar), :sieve(:matcha)])),
+      :hold_at_tilt(luck.below(27)),
+      :hold_at_height(luck.below(51)),
+      :run(luck.pick([
+        Errand.dust_all_over,
+        :lift_or_lay,
+        :sweep,
+        :new_cake,
+        :new_stencil(:wreath),
+      ])),
+    ]))
+    game.run_for(luck.below(25))
+  }
+
+  room = game.world.room
+  found = grains_in(room.on_cake) + grains_in(room.on_table) + grains_in(room.stencil.load)
+  expect found > 0 and found + room.in_sieve.total() + room.dissolved.total() == 4 * supply
+
+  // Nothing has been left stuck, either.
+  game.run_errand(:new_cake)
+  expect game.world.room.in_sieve.total() == 4 * supply
+}

@@ -1,0 +1,163 @@
+// What the pointer does with each tool.
+import shading { Vec2, Vec3, mix }
+import ./baking/bake
+import ./baking/baker { Baker }
+import ./baking/chores { carrying_raise }
+import ./baking/cutting { Nick, Stroke }
+import ./motion/hand { Pose, within_reach }
+import ./motion/sieves
+import ./picture/view { View }
+import ./rules/powder { Powder }
+import ./rules/stencil
+import ./world { World }
+
+pub type Tool = sieve(Powder) | knife | hand
+
+const paper_radius = F32(stencil.radius)
+
+// Even the quickest tap shakes the sieve for this many steps, which gives it time to arrive.
+const shortest_shake = 16
+
+// A moving knife cuts a narrow slit, and one that's held still opens a round hole.
+const slit_radius: F32 = 2
+const largest_hole: F32 = 13
+
+// Paper that's held by its very edge sags by this many degrees.
+const sag: F32 = 3
+
+// A stencil that's let go this near the cake's center is lined up with it. Farther off it stays
+// where it is, for an offset print, unless it's beyond the second distance.
+const snap_distance: F32 = 12
+const widest_offset: F32 = 70
+
+// `seen` is where the paper was grabbed, in the picture, and `at` is where the paper was then.
+type Grasp = nothing | shaking | cutting(Nick) | carrying(seen: Vec2, at: Vec2)
+
+// `pointer` is a point of the picture. `raise` is how high the visitor likes the stencil held.
+pub type Visitor {
+  pub tool: Tool = :sieve(:sugar),
+  pub pointer: Vec2? = none,
+  pub raise: F32 = 0,
+  grasp: Grasp = :nothing,
+  last_shake: (Vec2, Int) = (Vec2.zero(), 0),
+}
+
+pub fn Visitor.new() -> Visitor { Visitor {} }
+
+pub fn Visitor.press(edit self, edit world: World, edit baker: Baker, view: View) {
+  seen = @pointer else return
+  if sieve_under(view, seen) is some(powder) {
+    @tool = :sieve(powder)
+    return
+  }
+
+  if @tool is :sieve(_) {
+    if baker.is_on_duty or baker.is_sifting() { baker.ask(edit world, []) }
+    (@grasp, @last_shake) = (:shaking, (place_under(world, view, seen), shortest_shake))
+    return
+  }
+
+  paper = world.hand.pose
+  on_paper = paper_under(paper, view, seen) else return
+  baker.ask(edit world, [])
+  if @tool == :knife {
+    @grasp = :cutting(Nick { at: on_paper, radius: slit_radius })
+    @cut_to(edit world, on_paper)
+  } else {
+    @grasp = :carrying(seen, paper.at)
+    world.hand.goal = Pose { at: paper.at, raise: max(@raise, carrying_raise), lean: on_paper * (-sag / paper_radius) }
+  }
+}
+
+pub fn Visitor.release(edit self, edit world: World, edit baker: Baker) {
+  match replace(edit @grasp, :nothing) {
+    :cutting(_) => world.put_knife_down()
+    :carrying(_, _) => @set_down(edit world, edit baker)
+    :shaking | :nothing => {}
+  }
+}
+
+// Lets go at once, so that the baker can take over.
+pub fn Visitor.let_go(edit self, edit world: World, edit baker: Baker) {
+  @release(edit world, edit baker)
+  @last_shake.1 = 0
+}
+
+fn Visitor.set_down(self, edit world: World, edit baker: Baker) {
+  held = world.hand.goal
+  offset = (held.at - bake.center).length()
+  if not held.is_over_cake() {
+    baker.ask(edit world, [:carry_off, :tip])
+  } else if snap_distance < offset < widest_offset {
+    world.hand.goal = Pose { at: held.at, raise: @raise }
+  } else {
+    baker.ask(edit world, [:lay(@raise)])
+  }
+}
+
+pub fn Visitor.step(edit self, edit world: World, baker: Baker, view: View) {
+  if baker.is_on_duty { return }
+  if not baker.is_sifting() { @hold_sieve(edit world, view) }
+  if baker.is_busy() { return }
+
+  seen = @pointer else {
+    world.put_knife_down()
+    return
+  }
+
+  match @grasp {
+    :cutting(_) => @cut_to(edit world, plane_under(world.hand.pose, view, seen))
+    :carrying(grabbed, at) => world.hand.goal.at = within_reach(at + view.unproject(seen - grabbed, 0))
+    else => world.knife = if @tool == :knife { paper_under(world.hand.pose, view, seen) } else { none }
+  }
+}
+
+fn Visitor.hold_sieve(edit self, edit world: World, view: View) {
+  (tapped, steps_left) = @last_shake
+  @last_shake.1 = max(steps_left - 1, 0)
+  world.sieves.put_down()
+  :sieve(powder) = @tool else return
+  if world.cake_away.amount > 0 { return }
+
+  world.sieves.chosen = powder
+  world.sieves.is_shaking = @grasp == :shaking or steps_left > 0
+  if @pointer is some(seen) and (@grasp == :shaking or sieve_under(view, seen) is none) {
+    world.sieves.aim = place_under(world, view, seen)
+  } else if steps_left > 0 {
+    world.sieves.aim = tapped
+  }
+}
+
+fn Visitor.cut_to(edit self, edit world: World, at: Vec2) {
+  :cutting(from) = @grasp else return
+  moved = (at - from.at).length()
+  radius = mix(min(from.radius + 0.1, largest_hole), slit_radius, min(moved * 0.1, 1))
+  to = Nick { at, radius }
+  world.cut(Stroke { from, to, repeats: world.folds })
+  @grasp = :cutting(to)
+}
+
+// The sieve whose resting place is drawn at this point.
+fn sieve_under(view: View, seen: Vec2) -> Powder? {
+  Powder.all.first_where(powder => (view.unproject(seen, 10) - sieves.resting_place(powder).xy()).length() < sieves.radius + 6)
+}
+
+// Where the line of sight meets the paper's plane, measured from the paper's center. Each guess at
+// the height gives a better guess at the place.
+fn plane_under(paper: Pose, view: View, seen: Vec2) -> Vec2 {
+  var at = paper.at
+  for _ in 0..6 { at = view.unproject(seen, paper.height_over(at)) }
+  at - paper.at
+}
+
+fn paper_under(paper: Pose, view: View, seen: Vec2) -> Vec2? {
+  at = plane_under(paper, view, seen)
+  if at.length() <= paper_radius { at } else { none }
+}
+
+// The place on the paper, the cake or the table that's drawn at this point.
+fn place_under(world: World, view: View, seen: Vec2) -> Vec2 {
+  if paper_under(world.hand.pose, view, seen) is some(at) { return world.hand.pose.at + at }
+  on_cake = view.unproject(seen, bake.height)
+  if (on_cake - bake.center).length() <= bake.radius { on_cake } else { view.unproject(seen, 0) }
+}
