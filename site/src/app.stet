@@ -1,57 +1,81 @@
-// The page: it steps the world 60 times a second, and draws it on each frame.
+// The page: a picture of the kitchen table, with a heading over it and controls under it.
 import browser
-import gpu
-import graphics
-import ./baking/baker { Baker }
-import ./motion/places { steps_per_second }
-import ./picture/scene
-import ./world { World }
-
-const step_ms = 1000.0 / F64(steps_per_second)
-
-var screen: HTMLCanvasElement? = none
-var has_gpu: Bool? = none
-
-// A browser may take its GPU away, as after a long sleep, and then have none for a while.
-task find_gpu {
-  loop {
-    @has_gpu = await gpu.start()
-    if @has_gpu == true {
-      await gpu.lost()
-      @has_gpu = none
-    }
-
-    await sleep(2s)
-  }
-}
-
-// The world keeps nothing on the GPU, so while that's gone it only has to wait.
-task play {
-  run while @screen is some(canvas)
-
-  var world = World(1), baker = Baker(edit world)
-  var last_frame = await Window.next_frame(), unspent = step_ms / 4.0
-  loop {
-    now = await Window.next_frame()
-    elapsed = now - replace(edit last_frame, now)
-    if @has_gpu != true { continue }
-
-    // Steps are all the same length. A hidden tab gets no frames, so the gap is limited.
-    unspent = min(unspent + elapsed, 4.25 * step_ms)
-    while unspent >= step_ms {
-      baker.step(edit world)
-      world.step()
-      unspent -= step_ms
-    }
-
-    graphics.resize_to_display(canvas)
-    scene.draw(world, canvas)
-  }
-}
+import shading { vec2 }
+import widgets/dialog
+import widgets/shortcuts
+import widgets/toasts
+import widgets/tooltips
+import ./page/controls { Controls, commands }
+import ./page/heading { Heading }
+import ./page/session { send }
 
 view Page() {
-  <main>
-    <canvas role="img" aria-label="A cake on a table" on.mount={@screen = element}></canvas>
-    if @has_gpu == false { <p role="alert">"This page needs a browser with WebGPU."</p> }
+  var keys = shortcuts.Listener()
+  var shows_help = false
+
+  <main
+    class="dark"
+    on.keydown={if @keys.press(event, commands) is some(request) { send(request) }}
+  >
+    <Heading/>
+    <Picture/>
+    <Controls on.help={@shows_help = true}/>
+    if session.has_gpu == false {
+      <p class="alert" role="alert">"This page needs a browser with WebGPU."</p>
+    }
+    if @shows_help { <Help on.close={@shows_help = false}/> }
+    <toasts.ToastList/>
+    <tooltips.Tooltips/>
   </main>
+}
+
+view Picture() {
+  // Only the first finger down holds the tool.
+  var holder: Int? = none
+
+  fn follow(event: PointerEvent) {
+    if @holder is some(id) and id != event.id { return }
+    send(:point(vec2(F32(event.x / max(event.width, 1.0)), F32(event.y / max(event.height, 1.0)))))
+  }
+
+  fn press(event: PointerEvent) {
+    if @holder is not none or event.button != 0 { return }
+    @holder = event.id
+    follow(event)
+    send(:press)
+  }
+
+  fn release(event: PointerEvent) {
+    if @holder != event.id { return }
+    @holder = none
+    send(:release)
+  }
+
+  <canvas
+    role="img"
+    aria-label="A cake with fruit on it, a lace stencil, and four sieves of colored powder"
+    class.holding-paper={session.latest.tool == :hand}
+    on.mount={await session.play(element)}
+    on.pointerdown={press(event)}
+    on.pointermove={follow(event)}
+    on.pointerup={release(event)}
+    on.pointercancel={release(event)}
+    on.pointerleave={if @holder is none { send(:point(none)) }}
+  ></canvas>
+}
+
+view Help(on.close) {
+  <dialog.Dialog aria-label="Help" on.close={on.close()}>
+    <h2>"How to dust a cake"</h2>
+    <ol>
+      <li>"Choose a stencil, or cut your own from blank paper. Lay it on the cake."</li>
+      <li>"Press and move to sift. The higher the stencil, the softer the print."</li>
+      <li>
+        "Carry the stencil to the board. Hurry, and it tilts. Past a powder's dot on the tilt gauge, that powder slides."
+      </li>
+      <li>"Do it again in another color. Whatever lands on the fruit will slowly melt away."</li>
+    </ol>
+    <shortcuts.Sheet commands={commands}/>
+    <footer><button class="primary" on.click={on.close()}>"Close"</button></footer>
+  </dialog.Dialog>
 }

@@ -1,8 +1,8 @@
 import shading { Vec3, vec2, vec3 }
-import test_tabs { open_tab, role, wait }
+import test_tabs { css, open_tab, role, wait }
 import ./looking {
   is_blue_paint, is_china, is_chocolate, is_paper, is_wood, is_cocoa, is_green, is_pink, is_sugar,
-  look, open_kitchen,
+  look, open_kitchen, pixel_of,
 }
 import ./motion/sieves { resting_place }
 import ./rules/powder { Powder }
@@ -14,7 +14,11 @@ test "a cake stands on a plate, beside a board with lace on it" {
   set_time_limit(120s)
   tab = open_kitchen()
   [cake, plate, board, table, paper] = look(tab, [
-    vec3(-168, 24, 46), vec3(-168, 160, 0), vec3(42, 150, 0), vec3(-40, -150, 0), vec3(176, 150, 4),
+    vec3(-168, 24, 46),
+    vec3(-168 - 96, 24 + 98, 0),
+    vec3(42, 150, 0),
+    vec3(-40, -150, 0),
+    vec3(176, 150, 4),
   ]) else never
   expect is_chocolate(cake) and is_china(plate) and is_wood(board) and is_blue_paint(table)
   expect is_paper(paper)
@@ -64,4 +68,17 @@ test "left alone, the baker dusts the paper, and lifts it off a print in two col
   ]) else never
   expect is_sugar(eye) and is_pink(ring) and is_chocolate(between)
   expect sunny.g > shaded.g + 20
+}
+
+test "the powder is still there when a lost GPU comes back" {
+  set_time_limit(240s)
+  tab = open_kitchen()
+  (x, y) = pixel_of(tab, vec3(-168, 24, 46))
+  tab.point_at(css("canvas"), x, y)
+  tab.pointer_down()
+  wait(1s)
+  tab.pointer_up()
+  tab.lose_gpu(missing_for: 1s)
+  wait(5s)
+  expect look(tab, [vec3(-168, 24, 46)]).all(is_sugar)
 }

@@ -65,7 +65,11 @@ pub fn Visitor.press(edit self, edit world: World, edit baker: Baker, view: View
     @cut_to(edit world, on_paper)
   } else {
     @grasp = :carrying(seen, paper.at)
-    world.hand.goal = Pose { at: paper.at, raise: max(@raise, carrying_raise), lean: on_paper * (-sag / paper_radius) }
+    world.hand.goal = Pose {
+      at: paper.at,
+      raise: max(@raise, carrying_raise),
+      lean: on_paper * (-sag / paper_radius),
+    }
   }
 }
 
@@ -107,8 +111,13 @@ pub fn Visitor.step(edit self, edit world: World, baker: Baker, view: View) {
 
   match @grasp {
     :cutting(_) => @cut_to(edit world, plane_under(world.hand.pose, view, seen))
-    :carrying(grabbed, at) => world.hand.goal.at = within_reach(at + view.unproject(seen - grabbed, 0))
-    else => world.knife = if @tool == :knife { paper_under(world.hand.pose, view, seen) } else { none }
+    :carrying(grabbed, at) =>
+      world.hand.goal.at = within_reach(at + view.unproject(seen - grabbed, 0))
+    else => world.knife = if @tool == :knife {
+      paper_under(world.hand.pose, view, seen)
+    } else {
+      none
+    }
   }
 }
 
@@ -139,7 +148,10 @@ fn Visitor.cut_to(edit self, edit world: World, at: Vec2) {
 
 // The sieve whose resting place is drawn at this point.
 fn sieve_under(view: View, seen: Vec2) -> Powder? {
-  Powder.all.first_where(powder => (view.unproject(seen, 10) - sieves.resting_place(powder).xy()).length() < sieves.radius + 6)
+  Powder.all.first_where(
+    powder => (view.unproject(seen, 10) - sieves.resting_place(powder).xy()).length()
+      < sieves.radius + 6
+  )
 }
 
 // Where the line of sight meets the paper's plane, measured from the paper's center. Each guess at

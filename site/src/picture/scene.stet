@@ -31,10 +31,10 @@ fn Stage.sun_past_sieves(self, place: Vec3) -> F32 {
   sun
 }
 
-pub fn draw(world: World, canvas: HTMLCanvasElement) {
+pub fn draw(world: World, view: View, canvas: HTMLCanvasElement) {
   var frame = Frame(canvas)
   stage = Stage {
-    view: View(vec2(F32(frame.width), F32(frame.height))),
+    view,
     paper: Paper(edit frame, world.room.stencil, world.hand.pose, 1 - world.paper_away.amount),
     sieves: world.sieves.places,
   }

@@ -14,7 +14,7 @@ pub fn View.new(pixels: Vec2) -> View {
   (right, near, middle, needed) = if pixels.x >= pixels.y {
     (vec2(1, 0), vec2(0, 1), vec2(6, -26), vec2(700, 384))
   } else {
-    (vec2(0, -1), vec2(1, 0), vec2(14, -44), vec2(420, 650))
+    (vec2(0, -1), vec2(1, 0), vec2(22, -30), vec2(410, 630))
   }
 
   pixel = max(needed.x / pixels.x, needed.y / pixels.y)

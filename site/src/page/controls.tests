@@ -1,0 +1,176 @@
+// These use the page as a visitor would, and read back its words and its picture.
+import shading { Vec3, vec3 }
+import test_tabs { BrowserTab, becomes_true, css, role, wait }
+import ../looking {
+  is_chocolate, is_green, is_paper, is_pink, is_sugar, is_wood, look, open_kitchen, pixel_of,
+}
+
+with test_tabs
+
+fn point_at(tab: BrowserTab, place: Vec3) {
+  (x, y) = pixel_of(tab, place)
+  tab.point_at(css("canvas"), x, y)
+}
+
+fn status(tab: BrowserTab) -> Text { tab.texts(css("#status")).join("") }
+
+// The counts for the sieves, the stencil, the cake, the table and what's dissolved.
+fn ledger(tab: BrowserTab) -> List<Int> {
+  tab.texts(css(".ledger dd")).map(text => text.replace(",", "").to_int() else panic("not a count"))
+}
+
+fn wait_for_errand(tab: BrowserTab) {
+  wait(200ms)
+  expect becomes_true(
+    20s,
+    () => status(tab).starts_with("Press and") or status(tab).starts_with("Drag"),
+  )
+}
+
+fn hold_over(tab: BrowserTab, place: Vec3, time: Duration) {
+  point_at(tab, place)
+  tab.pointer_down()
+  wait(time)
+  tab.pointer_up()
+}
+
+test "the baker says what's going on, stops when asked, and starts again" {
+  set_time_limit(120s)
+  tab = open_kitchen()
+  expect status(tab) == "Admiring the chocolate torte. Touch the cake to take over."
+  expect tab.texts(css(".ledger dt"))
+    == ["In the sieves", "On the stencil", "On the cake", "On the table", "Dissolved"]
+
+  tab.click("Let me try")
+  wait(4s)
+  expect status(tab) == "Press and move to sift sugar." and ledger(tab) == [8_000_000, 0, 0, 0, 0]
+
+  tab.click("Watch the baker")
+  expect becomes_true(5s, () => status(tab).starts_with("Cutting a stencil"))
+}
+
+test "powder falls from the sieve, lands where the pointer is, and is counted there" {
+  set_time_limit(240s)
+  tab = open_kitchen()
+  tab.click("Matcha")
+  point_at(tab, vec3(-200, 60, 46))
+  tab.pointer_down()
+  wait(1s)
+
+  // The sieve is 145 up, and between it and the cake there are only falling specks.
+  in_the_air = List.filled_by(40, k => vec3(-220 + F32(k), 60, 100))
+  falling = look(tab, in_the_air + [vec3(-200, 60, 155), vec3(287, -180, 8)])
+  expect falling[..40].count(color => color.g > color.r) >= 10
+  expect is_green(falling[40]) and not is_green(falling[41])
+  tab.pointer_up()
+
+  tab.press("2")
+  hold_over(tab, vec3(176, 24, 4), 1s)
+  tab.click("Knife")
+  wait(1s)
+  expect tab.texts(css("[aria-pressed=true]")) == ["Knife"]
+  [on_cake, on_paper, bare] =
+    look(tab, [vec3(-200, 60, 46), vec3(176 + 12, 24 + 7, 4), vec3(-130, 0, 46)]) else never
+  expect is_green(on_cake) and is_pink(on_paper) and is_chocolate(bare)
+
+  [sieves, paper, cake, table, dissolved] = ledger(tab) else never
+  expect sieves + paper + cake + table + dissolved == 8_000_000
+  expect 60_000 < cake < 80_000 and 60_000 < paper + table < 80_000 and min(paper, table) > 20_000
+}
+
+test "the knife follows the pointer, and cuts holes that show the board" {
+  set_time_limit(240s)
+  tab = open_kitchen()
+  tab.click("New stencil")
+  tab.click("Blank paper")
+  wait_for_errand(tab)
+  hold_over(tab, vec3(176 + 80, 24, 4), 2s)
+  wait(100ms)
+
+  // The handle is 60 along from the tip, and leans up and to the right in the picture.
+  [hole, opposite, between, handle] = look(tab, [
+    vec3(176 + 76, 28, 4),
+    vec3(176 - 76, 28, 4),
+    vec3(176, 104, 4),
+    vec3(176 + 110, 24 - 65, 4),
+  ]) else never
+  expect is_wood(hole) and is_wood(opposite) and is_paper(between)
+  expect handle.r > handle.g + 70 and handle.r > handle.b + 70
+}
+
+test "a gentle lift is clean, and the load ends up on the board until it's swept" {
+  set_time_limit(240s)
+  tab = open_kitchen()
+  tab.click("Lay on")
+  wait_for_errand(tab)
+  hold_over(tab, vec3(-168, 24, 61), 1s)
+  tab.click("Lift off")
+  expect becomes_true(6s, () => tab.is_visible("A clean lift! Not a grain slid onto the cake."))
+
+  wait_for_errand(tab)
+  expect ledger(tab)[1] == 0 and ledger(tab)[3] > 20_000
+  tab.click("Lay on")
+  wait_for_errand(tab)
+  tipped = [vec3(176, 24, 0), vec3(168, 16, 0), vec3(184, 32, 0)]
+  expect look(tab, tipped).any(is_sugar)
+
+  tab.click("Sweep")
+  wait_for_errand(tab)
+  expect ledger(tab)[3] == 0 and look(tab, tipped).all(is_wood)
+}
+
+test "tilting past a powder's grip starts a landslide" {
+  set_time_limit(240s)
+  tab = open_kitchen()
+  tab.press("l")
+  wait_for_errand(tab)
+  hold_over(tab, vec3(-168, 24, 61), 1s)
+  tab.type("Height", "20")
+  tab.type("Tilt", "7")
+  wait(2s)
+  printed = ledger(tab)[2]
+  expect tab.texts(css("#height, #tilt")) == ["+20 mm", "7°"] and tab.count(css(".sliding")) == 0
+
+  tab.type("Tilt", "11")
+  wait(2s)
+  tab.type("Tilt", "0")
+  wait(1s)
+  slid = ledger(tab)[2] - printed
+  tab.click("Lift off")
+  expect slid > 0
+  expect becomes_true(
+    6s,
+    () => tab.is_visible("A landslide! {slid.with_commas()} grains slid onto the cake."),
+  )
+}
+
+test "a new cake is a different one, and starts the count again" {
+  set_time_limit(240s)
+  tab = open_kitchen()
+  hold_over(tab, vec3(-168, 24, 46), 500ms)
+  tab.click("New cake")
+  wait_for_errand(tab)
+  tab.click("Hand")
+  wait(1s)
+  [crust] = look(tab, [vec3(-168, 24, 46)]) else never
+  expect crust.r > 180 and crust.r > crust.b + 90 and ledger(tab) == [8_000_000, 0, 0, 0, 0]
+}
+
+test "the help lists the keys" {
+  tab = open_kitchen()
+  tab.click("Help")
+  expect tab.has_text(role(:dialog), "Dust all over")
+  tab.click("Close")
+  expect tab.count(role(:dialog)) == 0
+}
+
+test "on a phone, the controls fit and the cake is behind the board" {
+  set_time_limit(120s)
+  tab = open_kitchen(360, 740)
+  for box in tab.bounding_boxes(css("button, input, .ledger div")) {
+    expect box.x >= 0 and box.x + box.width <= 360 and box.y + box.height <= 740
+  }
+
+  [cake, board] = look(tab, [vec3(-168, 24, 46), vec3(42, 150, 0)]) else never
+  expect is_chocolate(cake) and is_wood(board)
+}

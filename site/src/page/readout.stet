@@ -1,0 +1,69 @@
+// All that the page says in words and numbers, as one plain value.
+import shading { round }
+import ../game { Game }
+import ../rules/kitchen { Kitchen }
+import ../rules/powder { Tally }
+import ../visitor { Tool }
+import ../world { Verdict }
+
+pub table Whereabouts | title: Str {
+  sieves              | "In the sieves"
+  stencil             | "On the stencil"
+  cake                | "On the cake"
+  table               | "On the table"
+  dissolved           | "Dissolved"
+}
+
+// `grains` has a count for each of the Whereabouts. The stencil is tilted by `tilt` just now, and
+// is on its way to `wanted_tilt`.
+pub data Readout {
+  status: Text = "Warming the oven",
+  grains: List<Int> = [0, 0, 0, 0, 0],
+  tool: Tool = :sieve(:sugar),
+  is_baker_on_duty: Bool = true,
+  is_over_cake: Bool = false,
+  height: Int = 0,
+  tilt: Int = 0,
+  wanted_tilt: Int = 0,
+}
+
+pub fn Readout.of(game: Game) -> Readout {
+  (room, holder) = (game.world.room, game.world.hand)
+  Readout {
+    status: game.baker.doing(game.world) else hint(game.visitor.tool, room),
+    grains: Whereabouts.all.map(place => tally_of(room, place).total()),
+    tool: game.visitor.tool,
+    is_baker_on_duty: game.baker.is_on_duty,
+    is_over_cake: holder.pose.is_over_cake(),
+    height: round(holder.goal.raise).to_int_clamped(),
+    tilt: room.hold.tilt,
+    wanted_tilt: holder.goal.tilt(),
+  }
+}
+
+fn tally_of(room: Kitchen, place: Whereabouts) -> Tally {
+  match place {
+    :sieves => room.in_sieve
+    :stencil => room.stencil.load.tally
+    :cake => room.on_cake.tally
+    :table => room.on_table.tally
+    :dissolved => room.dissolved
+  }
+}
+
+fn hint(tool: Tool, room: Kitchen) -> Text {
+  match tool {
+    :sieve(powder) if room.in_sieve.of(powder) == 0 =>
+      "That sieve is empty. Sweep the table, or fetch a new cake"
+    :sieve(powder) => "Press and move to sift {powder.title.lower_ascii()}"
+    :knife => "Drag on the paper to cut it, or hold still for a round hole"
+    :hand => "Drag the stencil. Go gently, or its load will slide"
+  }
+}
+
+pub fn words_for(verdict: Verdict) -> Text {
+  match verdict {
+    :crisp => "A clean lift! Not a grain slid onto the cake."
+    :landslide(grains) => "A landslide! {grains.with_noun("grain", "grains")} slid onto the cake."
+  }
+}

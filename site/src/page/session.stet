@@ -1,0 +1,66 @@
+// Runs the game: it passes on requests, steps 60 times a second, and draws on each frame.
+import browser
+import gpu
+import graphics
+import shading { vec2 }
+import widgets/toasts
+import ../game { Game, Request }
+import ../motion/dice { Dice }
+import ../motion/places { steps_per_second }
+import ../picture/scene
+import ../picture/view { View }
+import ./readout { Readout, words_for }
+
+const step_ms = 1000.0 / F64(steps_per_second)
+
+pub var has_gpu: Bool? = none
+pub var latest = Readout {}
+var requests: List<Request> = []
+
+pub fn send(request: Request) {
+  if @has_gpu == true or request == :release { @requests.push(request) }
+}
+
+// A browser may take its GPU away, as after a long sleep, and then have none for a while.
+task find_gpu {
+  loop {
+    @has_gpu = await gpu.start()
+    if @has_gpu == true {
+      await gpu.lost()
+      @has_gpu = none
+    }
+
+    await sleep(2s)
+  }
+}
+
+// The game keeps nothing on the GPU, so while that's gone it only has to wait.
+pub fn play(canvas: HTMLCanvasElement) {
+  // Every visit opens with the same cake, and goes its own way from there.
+  var running = Game(1)
+  running.world.dice = Dice(u32(Random.below(1_000_000_000)))
+
+  var last_frame = await Window.next_frame(), unspent = step_ms / 4.0
+  loop {
+    now = await Window.next_frame()
+    elapsed = now - replace(edit last_frame, now)
+    if @has_gpu != true { continue }
+
+    graphics.resize_to_display(canvas, most_pixels: 3_000_000)
+    running.view = View(vec2(F32(max(canvas.width, 1)), F32(max(canvas.height, 1))))
+    for request in replace(edit @requests, []) { running.handle(request) }
+
+    // Steps are all the same length. A hidden tab gets no frames, so the gap is limited.
+    unspent = min(unspent + elapsed, 4.25 * step_ms)
+    while unspent >= step_ms {
+      running.step()
+      unspent -= step_ms
+    }
+
+    scene.draw(running.world, running.view, canvas)
+    @latest = Readout.of(running)
+    if running.world.take_verdict() is some(verdict) {
+      toasts.show(words_for(verdict), kind: if verdict == :crisp { :success } else { :warning })
+    }
+  }
+}
