@@ -150,6 +150,10 @@ pub fn Kitchen.slip(edit self, from: Cell, side: Side) -> Bool {
       and (old @pile(from)).last() is some(top)
       and step_down > top.repose)
   claim if not result { identical(self, old self) }
+  claim if result and (old @pile(from)).last() is some(top) {
+    @pile(from) + [top] == old @pile(from)
+      and @pile(from.plus(side.step)) == old @pile(from.plus(side.step)) + [top]
+  }
 
   to = from.plus(side.step)
   if not table_cells.has(from) or not table_cells.has(to) { return false }
@@ -186,6 +190,10 @@ pub fn Kitchen.slide(edit self, from: Cell, toward: Cell, drift: Drift) -> Slide
   claim (result != :held)
     == ((old @stencil).pile(from).last() is some(grain) and (old @hold).tilt > grain.grip)
   claim if result == :held { identical(self, old self) }
+  claim if result is :fell(_, onto) and (old @stencil).pile(from).last() is some(grain) {
+    @stencil.pile(from) + [grain] == (old @stencil).pile(from)
+      and @pile(onto) == (old self).pile(onto) + [grain]
+  }
 
   powder = @stencil.pile(from).last() else return :held
   if @hold.tilt <= powder.grip { return :held }
