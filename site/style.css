@@ -13,7 +13,7 @@ canvas.holding-paper { cursor: grab; }
 canvas.holding-paper:active { cursor: grabbing; }
 
 main > .alert { position: fixed; top: 45%; left: 50%; translate: -50%; }
-.toasts { --toasts-inset: auto 1rem 6rem auto; }
+.toasts { --toasts-inset: 0.5rem 0.5rem auto auto; }
 
 /* The heading lies over the far corner of the table, and lets the pointer through. */
 .heading { grid-area: 1 / 1; place-self: start; z-index: 1; max-width: 50vw; padding: 1.6vw 2vw; color: #fbf3e6; text-shadow: 0 1px 4px #0b1a20; pointer-events: none; }
@@ -49,6 +49,14 @@ main > .alert { position: fixed; top: 45%; left: 50%; translate: -50%; }
 .gauge .swatch { position: absolute; top: 50%; width: 7px; height: 7px; translate: -50% -50%; transition: scale 0.15s; }
 .gauge .sliding { scale: 1.6; }
 
+/* On a small laptop, the controls close up to stay in one row. */
+@media (max-width: 85rem) {
+  .controls { column-gap: 0.9rem; }
+  .tall { min-width: 3.3rem; padding: 0 0.35rem; }
+  .sliders { gap: 0.7rem; }
+  .sliders label { width: 6.2rem; }
+}
+
 /* A tall window has no free corner, so the heading gets a row of its own. */
 @media (orientation: portrait) {
   main { grid-template-rows: auto minmax(0, 1fr) auto; }
@@ -67,5 +75,4 @@ main > .alert { position: fixed; top: 45%; left: 50%; translate: -50%; }
   .tools, .errands { order: -1; }
   .sliders label { width: 5.2rem; }
   .baker { width: 8.6rem; padding: 0; font-size: 0.8rem; }
-  .toasts { --toasts-inset: 0.5rem 0.5rem auto auto; }
 }

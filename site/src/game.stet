@@ -86,6 +86,7 @@ fn Game.chores_for(edit self, errand: Errand) -> List<Chore> {
     :new_stencil(pattern) =>
       take_off + recipes.new_stencil(pattern, @world.folds, edit @world.dice) + lay
     :sweep => [:sweep]
-    :new_cake => take_off + recipes.new_cake(@world.bake.flavor.next(), @world.dice.pick([6, 7, 8]))
+    :new_cake =>
+      take_off + recipes.new_cake(@world.bake.flavor.next(), recipes.pick_folds(edit @world.dice))
   }
 }

@@ -5,9 +5,15 @@ import ../world { World }
 import ./chores { Chore, careful_tilt }
 import ./lace
 import ./recipes
+import ./bake
 
 // `steps` is how long the first of the chores has taken so far.
-pub type Baker { pub readonly is_on_duty: Bool, chores: List<Chore>, steps: Int = 0 }
+pub type Baker {
+  pub readonly is_on_duty: Bool,
+  chores: List<Chore>,
+  steps: Int = 0,
+  cakes_planned: Size = 0,
+}
 
 pub fn Baker.new(edit world: World) -> Baker {
   for stroke in lace.design(:doily, world.folds, edit world.dice) { world.cut(stroke) }
@@ -16,7 +22,7 @@ pub fn Baker.new(edit world: World) -> Baker {
 }
 
 pub fn Baker.step(edit self, edit world: World) {
-  if @chores.is_empty() and @is_on_duty { @chores = next_cake(edit world) }
+  if @chores.is_empty() and @is_on_duty { @chores = @next_cake(edit world) }
   if @chores.is_empty() { return }
 
   if @chores[0].work(edit world, @steps) {
@@ -36,11 +42,16 @@ pub fn Baker.doing(self, world: World) -> Text? {
   if @chores.is_empty() { none } else { @chores[0].title(world) }
 }
 
-fn next_cake(edit world: World) -> List<Chore> {
-  (flavor, folds) = (world.bake.flavor.next(), world.dice.pick([6, 7, 8]))
+fn Baker.next_cake(edit self, edit world: World) -> List<Chore> {
+  (flavor, folds) = (world.bake.flavor.next(), recipes.pick_folds(edit world.dice))
   recipes.take_off(careful_tilt)
     + recipes.new_cake(flavor, folds)
-    + recipes.decorate(flavor, folds, edit world.dice)
+    + @decorate(edit world, flavor, folds)
+}
+
+fn Baker.decorate(edit self, edit world: World, flavor: bake.Flavor, folds: Int) -> List<Chore> {
+  @cakes_planned += 1
+  recipes.decorate(flavor, folds, @cakes_planned, edit world.dice)
 }
 
 // Drops whatever is in hand, goes off duty, and does these instead.
@@ -57,10 +68,10 @@ pub fn Baker.ask(edit self, edit world: World, take errands: List<Chore>) {
 
 // The baker takes up the cake that's there if it's still bare, and otherwise fetches another.
 pub fn Baker.resume(edit self, edit world: World) {
+  (flavor, folds) = (world.bake.flavor, world.folds)
   var plan = List<Chore>()
   if world.room.on_cake.tally.total() == 0 {
-    plan = recipes.take_off(careful_tilt)
-      + recipes.decorate(world.bake.flavor, world.folds, edit world.dice)
+    plan = recipes.take_off(careful_tilt) + @decorate(edit world, flavor, folds)
   }
 
   @ask(edit world, plan)

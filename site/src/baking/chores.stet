@@ -139,9 +139,11 @@ fn lift(edit world: World, tilt: F32, seconds: F32) -> Bool {
   seconds > 1.6
 }
 
+// The tilt grows slowly, so that each powder can be seen to let go in its turn.
 fn tip(edit world: World) -> Bool {
+  tilt = min(max(world.hand.goal.lean.length(), careful_tilt) + 0.16, F32(steepest_tilt))
   world.hand.goal = if world.room.stencil.load.tally.total() > 0 {
-    Pose { at: board_center - downhill * 12, raise: 12, lean: downhill * F32(steepest_tilt) }
+    Pose { at: board_center - downhill * 12, raise: 12, lean: downhill * tilt }
   } else {
     Pose { at: board_center }
   }

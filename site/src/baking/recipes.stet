@@ -18,7 +18,7 @@ pub fn opening() -> List<Chore> {
     :sift(:raspberry, Zone { from: 90, to: 126 }),
   ]
     + take_off(careful_tilt)
-    + [:admire(3)]
+    + [:admire(4)]
 }
 
 pub fn take_off(tilt: F32) -> List<Chore> { [:lift(tilt), :carry_off, :tip] }
@@ -27,13 +27,16 @@ pub fn new_stencil(pattern: Pattern, folds: Int, edit dice: Dice) -> List<Chore>
   [:fetch_paper, :cut(pattern, lace.design(pattern, folds, edit dice))]
 }
 
+pub fn pick_folds(edit dice: Dice) -> Int { dice.pick([6, 7, 8]) }
+
 pub fn new_cake(flavor: Flavor, folds: Int) -> List<Chore> { [:sweep, :serve(flavor, folds)] }
 
 // Broad shapes in two colors go on first, and then fine lace in whichever shows best on this cake.
-pub fn decorate(flavor: Flavor, folds: Int, edit dice: Dice) -> List<Chore> {
+// The fine patterns take turns, so that no two cakes in a row have the same one.
+pub fn decorate(flavor: Flavor, folds: Int, turn: Size, edit dice: Dice) -> List<Chore> {
   (inner, outer, finish) = dice.pick(palettes(flavor))
   broad = dice.pick([Pattern.blossom, :blossom, :pinwheel, :hearts])
-  fine = dice.pick([Pattern.doily, :doily, :snowflake, :wreath])
+  fine = [Pattern.doily, :wreath, :doily, :snowflake][turn % 4]
   raise: F32 = if dice.chance(0.4) { dice.between(30, 45) } else { 0 }
   new_stencil(broad, folds, edit dice)
     + [:lay(raise), :sift(inner, middle), :sift(outer, border)]
@@ -41,7 +44,7 @@ pub fn decorate(flavor: Flavor, folds: Int, edit dice: Dice) -> List<Chore> {
     + new_stencil(fine, folds, edit dice)
     + [:lay(0), :sift(finish, whole)]
     + take_off(tilt_for(finish.grip, edit dice))
-    + [:admire(4)]
+    + [:admire(6)]
 }
 
 table palettes(flavor: Flavor) -> List<(Powder, Powder, Powder)> {

@@ -8,7 +8,7 @@ import ./dust { Dust }
 import ./light { lit, normal_of, shadow_slant }
 import ./view { View }
 
-const tint = srgb(0xc3c9ea)
+const tint = srgb(0xb2b8e6)
 
 const corner = vec2(F32(cells.left), F32(cells.top)) - 0.5
 const width = F32(cells.width)
