@@ -1,5 +1,5 @@
 // These use the page as a visitor would, and read back its words and its picture.
-import shading { Vec3, vec3 }
+import shading { Vec3, direction, vec2, vec3 }
 import test_tabs { BrowserTab, becomes_true, css, role, wait }
 import ../looking {
   is_chocolate, is_green, is_paper, is_pink, is_sugar, is_wood, look, open_kitchen, pixel_of,
@@ -157,6 +157,7 @@ test "a new cake is a different one, and starts the count again" {
 }
 
 test "the help lists the keys" {
+  set_time_limit(120s)
   tab = open_kitchen()
   tab.click("Help")
   expect tab.has_text(role(:dialog), "Dust all over")
@@ -173,4 +174,33 @@ test "on a phone, the controls fit and the cake is behind the board" {
 
   [cake, board] = look(tab, [vec3(-168, 24, 46), vec3(42, 150, 0)]) else never
   expect is_chocolate(cake) and is_wood(board)
+}
+
+test "the third cake has slices of orange and cherries around its rim" {
+  set_time_limit(240s)
+  tab = open_kitchen()
+  for _ in 0..2 {
+    tab.click("New cake")
+    wait_for_errand(tab)
+  }
+
+  // Their places are random, so this looks along a quarter of the rim.
+  rim = look(
+    tab,
+    List.filled_by(40, k => Vec3.of(vec2(-168, 24) + direction(F32(k) * 0.04) * 109, 50)),
+  )
+  expect rim.any(color => color.r > 200 and 100 < color.g < 180 and color.b < 70)
+  expect rim.any(color => color.r > 100 and color.g < 40)
+}
+
+test "a tilted stencil is drawn with its far edge in the air" {
+  set_time_limit(240s)
+  tab = open_kitchen()
+
+  // At 20°, paper that's 289 from its low edge is 105 higher.
+  far_edge = [vec3(176 - 0.6 * 141, 24 - 0.8 * 141, 109)]
+  expect not look(tab, far_edge).any(is_paper)
+  tab.type("Tilt", "20")
+  wait(2s)
+  expect look(tab, far_edge).all(is_paper)
 }
