@@ -2,10 +2,10 @@
 // duty, the baker only runs the visitor's errands.
 import shading { Vec2 }
 import ../world { World }
+import ./bake { Flavor }
 import ./chores { Chore, careful_tilt }
 import ./lace
 import ./recipes
-import ./bake
 
 // `steps` is how long the first of the chores has taken so far.
 pub type Baker {
@@ -49,7 +49,7 @@ fn Baker.next_cake(edit self, edit world: World) -> List<Chore> {
     + @decorate(edit world, flavor, folds)
 }
 
-fn Baker.decorate(edit self, edit world: World, flavor: bake.Flavor, folds: Int) -> List<Chore> {
+fn Baker.decorate(edit self, edit world: World, flavor: Flavor, folds: Int) -> List<Chore> {
   @cakes_planned += 1
   recipes.decorate(flavor, folds, @cakes_planned, edit world.dice)
 }

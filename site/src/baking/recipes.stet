@@ -40,10 +40,10 @@ pub fn decorate(flavor: Flavor, folds: Int, turn: Size, edit dice: Dice) -> List
   raise: F32 = if dice.chance(0.4) { dice.between(30, 45) } else { 0 }
   new_stencil(broad, folds, edit dice)
     + [:lay(raise), :sift(inner, middle), :sift(outer, border)]
-    + take_off(tilt_for(min(inner.grip, outer.grip), edit dice))
+    + take_off(tilt_for(min(inner.grip, outer.grip), slips: turn % 5 == 2))
     + new_stencil(fine, folds, edit dice)
     + [:lay(0), :sift(finish, whole)]
-    + take_off(tilt_for(finish.grip, edit dice))
+    + take_off(tilt_for(finish.grip, slips: turn % 3 == 0))
     + [:admire(6)]
 }
 
@@ -54,7 +54,6 @@ table palettes(flavor: Flavor) -> List<(Powder, Powder, Powder)> {
   :velvet              => [(:raspberry, :matcha, :sugar), (:cocoa, :raspberry, :sugar)]
 }
 
-// Now and then the baker's hand slips.
-fn tilt_for(grip: Int, edit dice: Dice) -> F32 {
-  if dice.chance(0.22) { F32(grip) + dice.between(2.5, 4) } else { careful_tilt }
-}
+// Now and then the baker's hand slips. That goes by turns and not by luck, so that anyone who watches
+// for a few minutes sees a landslide.
+fn tilt_for(grip: Int, slips: Bool = false) -> F32 { if slips { F32(grip) + 3 } else { careful_tilt } }
