@@ -40,7 +40,7 @@ main > .alert { position: fixed; top: 45%; left: 50%; translate: -50%; }
 .swatch.matcha { background: #93b548; }
 
 .sliders { display: flex; align-items: start; gap: 1.2rem; font-size: 0.75rem; }
-.sliders label { width: 8rem; gap: 0.1rem; font-size: inherit; }
+.sliders label { width: 8rem; gap: 0.1rem; font-size: inherit; white-space: nowrap; }
 .sliders input { width: 100%; height: 1.2rem; min-height: 0; margin: 0; }
 .sliders b { font-variant-numeric: tabular-nums; }
 
@@ -65,6 +65,7 @@ main > .alert { position: fixed; top: 45%; left: 50%; translate: -50%; }
   .heading p { height: 1.5em; margin: 0 0 0.2em; overflow: hidden; }
   .ledger { justify-content: space-between; }
   .ledger div { width: auto; }
+  .toasts { --toasts-inset: 5.8rem 0.5rem auto auto; }
 }
 
 @media (max-width: 40rem), (max-height: 32rem) {
@@ -73,6 +74,6 @@ main > .alert { position: fixed; top: 45%; left: 50%; translate: -50%; }
   .tall { min-width: 3.4rem; height: 2.8rem; gap: 0.1rem; padding: 0 0.35rem; font-size: 0.68rem; }
   .sliders { gap: 0.6rem; }
   .tools, .errands { order: -1; }
-  .sliders label { width: 5.2rem; }
-  .baker { width: 8.6rem; padding: 0; font-size: 0.8rem; }
+  .sliders label { width: 5.5rem; }
+  .baker { width: 8.2rem; padding: 0; font-size: 0.8rem; }
 }

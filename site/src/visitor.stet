@@ -34,12 +34,14 @@ const widest_offset: F32 = 70
 type Grasp = nothing | shaking | cutting(Nick) | carrying(seen: Vec2, at: Vec2)
 
 // `pointer` is a point of the picture. `raise` is how high the visitor likes the stencil held.
+// After a tap, the sieve goes on shaking over `tapped` for `shakes_left` more steps.
 pub type Visitor {
   pub tool: Tool = :sieve(:sugar),
   pub pointer: Vec2? = none,
   pub raise: F32 = 0,
   grasp: Grasp = :nothing,
-  last_shake: (Vec2, Int) = (Vec2.zero(), 0),
+  tapped: Vec2 = Vec2.zero(),
+  shakes_left: Int = 0,
 }
 
 pub fn Visitor.new() -> Visitor { Visitor {} }
@@ -53,7 +55,7 @@ pub fn Visitor.press(edit self, edit world: World, edit baker: Baker, view: View
 
   if @tool is :sieve(_) {
     if baker.is_on_duty or baker.is_sifting() { baker.ask(edit world, []) }
-    (@grasp, @last_shake) = (:shaking, (place_under(world, view, seen), shortest_shake))
+    (@grasp, @tapped, @shakes_left) = (:shaking, place_under(world, view, seen), shortest_shake)
     return
   }
 
@@ -84,7 +86,7 @@ pub fn Visitor.release(edit self, edit world: World, edit baker: Baker) {
 // Lets go at once, so that the baker can take over.
 pub fn Visitor.let_go(edit self, edit world: World, edit baker: Baker) {
   @release(edit world, edit baker)
-  @last_shake.1 = 0
+  @shakes_left = 0
 }
 
 fn Visitor.set_down(self, edit world: World, edit baker: Baker) {
@@ -122,18 +124,17 @@ pub fn Visitor.step(edit self, edit world: World, baker: Baker, view: View) {
 }
 
 fn Visitor.hold_sieve(edit self, edit world: World, view: View) {
-  (tapped, steps_left) = @last_shake
-  @last_shake.1 = max(steps_left - 1, 0)
+  @shakes_left = max(@shakes_left - 1, 0)
   world.sieves.put_down()
   :sieve(powder) = @tool else return
   if world.cake_away.amount > 0 { return }
 
   world.sieves.chosen = powder
-  world.sieves.is_shaking = @grasp == :shaking or steps_left > 0
+  world.sieves.is_shaking = @grasp == :shaking or @shakes_left > 0
   if @pointer is some(seen) and (@grasp == :shaking or sieve_under(view, seen) is none) {
     world.sieves.aim = place_under(world, view, seen)
-  } else if steps_left > 0 {
-    world.sieves.aim = tapped
+  } else if @shakes_left > 0 {
+    world.sieves.aim = @tapped
   }
 }
 
