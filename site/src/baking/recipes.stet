@@ -54,6 +54,8 @@ table palettes(flavor: Flavor) -> List<(Powder, Powder, Powder)> {
   :velvet              => [(:raspberry, :matcha, :sugar), (:cocoa, :raspberry, :sugar)]
 }
 
-// Now and then the baker's hand slips. That goes by turns and not by luck, so that anyone who watches
-// for a few minutes sees a landslide.
-fn tilt_for(grip: Int, slips: Bool = false) -> F32 { if slips { F32(grip) + 3 } else { careful_tilt } }
+// Now and then the baker's hand slips. That goes by turns and not by luck, so that anyone who
+// watches for a few minutes sees a landslide.
+fn tilt_for(grip: Int, slips: Bool = false) -> F32 {
+  if slips { F32(grip) + 3 } else { careful_tilt }
+}
