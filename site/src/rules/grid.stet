@@ -13,6 +13,38 @@ pub fn Cell.minus(self, other: Cell) -> Cell { cell(@x - other.x, @y - other.y) 
 
 pub fn Cell.is_within(self, radius: Int) -> Bool { @x * @x + @y * @y <= radius * radius }
 
+// A step goes to any of the eight cells that touch this one.
+pub fn Cell.steps_to(self, to: Cell) -> Int { max((to.x - @x).abs(), (to.y - @y).abs()) }
+
+// The cell that's this many steps along the straight path to another.
+pub fn Cell.toward(self, to: Cell, step: Int) -> Cell {
+  steps = max(@steps_to(to), 1)
+  cell(@x + (to.x - @x) * step / steps, @y + (to.y - @y) * step / steps)
+}
+
+// A path runs from one end to the other, skips no cell, and stays within a cell of the true line.
+pub proof fn paths_are_straight_and_unbroken(from: Cell, to: Cell, step: Int) {
+  require 0 < step <= from.steps_to(to)
+
+  spec steps = from.steps_to(to)
+  spec at = from.toward(to, step)
+  claim from.toward(to, 0) == from and from.toward(to, steps) == to
+  claim from.toward(to, step - 1).steps_to(at) == 1
+  claim ((at.x - from.x) * steps - (to.x - from.x) * step).abs() < steps
+  claim ((at.y - from.y) * steps - (to.y - from.y) * step).abs() < steps
+
+  moves_one_cell_at_most(to.x - from.x, step, steps)
+  moves_one_cell_at_most(to.y - from.y, step, steps)
+}
+
+proof fn moves_one_cell_at_most(distance: Int, step: Int, steps: Int) {
+  require 0 < step, 0 < steps, distance.abs() <= steps
+  claim (distance * step / steps - distance * (step - 1) / steps).abs() <= 1
+  claim if distance.abs() == steps {
+    (distance * step / steps - distance * (step - 1) / steps).abs() == 1
+  }
+}
+
 pub table Side | step: Cell {
   left         | cell(-1, 0)
   right        | cell(1, 0)

@@ -7,3 +7,6 @@ test "each cell has a number of its own" {
 
 expect small.cell_at(6) == cell(0, 6)
 expect small.index_of(cell(99, -99)) == 3 and not small.has(cell(2, 5))
+
+expect List.filled_by(6, step => cell(1, 1).toward(cell(-4, 3), step))
+  == [cell(1, 1), cell(0, 1), cell(-1, 1), cell(-2, 2), cell(-3, 2), cell(-4, 3)]

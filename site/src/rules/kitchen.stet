@@ -195,6 +195,16 @@ pub fn Kitchen.slide(edit self, from: Cell, toward: Cell, drift: Drift) -> Slide
       and @pile(onto) == (old self).pile(onto) + [grain]
   }
 
+  // It stays on the paper just if its whole path is solid. Otherwise it leaves at the first cell
+  // that isn't, and drifts from there as a sifted grain would.
+  spec stop = (old @stencil).end_of_slide(from, toward)
+  claim if result == :slid { stop == toward and @stencil.is_solid(toward) }
+  claim if result is :fell(above, onto) {
+    not @stencil.is_solid(stop)
+      and above == stop.plus(@hold.center)
+      and onto == (old self).landing(above, drift)
+  }
+
   powder = @stencil.pile(from).last() else return :held
   if @hold.tilt <= powder.grip { return :held }
 

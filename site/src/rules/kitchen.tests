@@ -84,6 +84,18 @@ test "a sliding grain can't jump a hole" {
   expect room.pile(slot) == [:sugar]
 }
 
+test "a sliding grain drops into a hole of one cell, however near and in whichever direction" {
+  (way, distance) = (each(cell(1, 0), cell(-1, 0), cell(0, 1), cell(-1, -1)), each(1, 2, 6))
+  (start, hole) = (cell(-30, 0), cell(-30 + way.x * distance, way.y * distance))
+  var room = slotted_kitchen()
+  room.cut(hole, 0)
+  pour(edit room, :sugar, from_center(-30, 0), 1)
+  room.move_stencil(Hold { ..room.hold, tilt: 30 })
+
+  below = from_center(hole.x, hole.y)
+  expect room.slide(start, start.plus(cell(way.x * 6, way.y * 6)), Drift {}) == :fell(below, below)
+}
+
 test "fruit dissolves the lowest grain, and dry cake dissolves nothing" {
   var room = slotted_kitchen()
   room.move_stencil(Hold { center: cell(200, 0), height: 0 })

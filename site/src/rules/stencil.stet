@@ -32,14 +32,24 @@ pub fn Stencil.is_solid(self, at: Cell) -> Bool {
 
 pub fn Stencil.pile(self, at: Cell) -> read List<Powder> { @load.grains[cells.index_of(at)] }
 
+spec fn Stencil.is_solid_before(self, from: Cell, to: Cell, step: Int) -> Bool {
+  every earlier in 1..step { @is_solid(from.toward(to, earlier)) }
+}
+
 // The first cell on a straight path that isn't solid, or else the path's end.
 pub fn Stencil.end_of_slide(self, from: Cell, to: Cell) -> Cell {
   claim result == to or not @is_solid(result)
 
-  path = to.minus(from)
-  steps = max(path.x.abs(), path.y.abs())
-  for step in 1..steps {
-    at = cell(from.x + path.x * step / steps, from.y + path.y * step / steps)
+  // No hole is jumped: the slide goes as far as the paper is solid, and no farther.
+  claim if @is_solid_before(from, to, from.steps_to(to)) { result == to }
+  claim every step in 1..from.steps_to(to) {
+    if @is_solid_before(from, to, step) and not @is_solid(from.toward(to, step)) {
+      result == from.toward(to, step)
+    }
+  }
+
+  for step in 1..from.steps_to(to) {
+    at = from.toward(to, step)
     if not @is_solid(at) { return at }
   }
 
