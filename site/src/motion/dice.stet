@@ -35,5 +35,5 @@ pub fn Dice.scatter(edit self) -> Vec2 {
 
 pub fn Dice.drift(edit self) -> Drift {
   offset = @scatter() * 1000
-  Drift { x: offset.x.to_int_clamped(), y: offset.y.to_int_clamped() }
+  Drift { x: offset.x.to_int_clamped(-1000, 1000), y: offset.y.to_int_clamped(-1000, 1000) }
 }

@@ -15,7 +15,8 @@ pub const table_cells = Grid { left: -384, top: -240, width: 768, height: 480 }
 pub data Hold { center: Cell, height: Int, tilt: Int = 0 }
 
 // Which way a falling grain happens to drift, in thousandths of the farthest that it might.
-pub data Drift { x: Int = 0, y: Int = 0 }
+pub data Drift { x: Thousandths = 0, y: Thousandths = 0 }
+pub type Thousandths = Int where -1000 <= it <= 1000
 
 pub type Kitchen {
   pub readonly cake: Cake,
@@ -78,17 +79,42 @@ pub fn Kitchen.level(self, at: Cell) -> Int { @cake.height_at(at) + @pile(at).si
 // grains.
 pub fn spread(gap: Int) -> Int { max(gap - 88, 0) * 3 / 8 }
 
-// A higher stencil never gives a sharper print, and once it's clear of the cake, each cell's worth
-// of height blurs the print more.
+// A low stencil gives a sharp print. A higher one never gives a sharper print, and once it's clear
+// of the cake, each cell's worth of height blurs the print more.
 pub proof fn higher_spreads_more(low: Int, high: Int) {
+  claim if low <= 88 { spread(low) == 0 }
   claim if low <= high { spread(low) <= spread(high) }
   claim if 88 <= low and low + grid.grains_per_cell <= high { spread(low) < spread(high) }
 }
 
+spec fn Kitchen.gap_above(self, at: Cell) -> Int { @hold.height - @cake.height_at(at) }
+
 // Where a grain comes down if it passes the stencil's height above this cell.
 pub fn Kitchen.landing(self, above: Cell, drift: Drift) -> Cell {
+  spec limit = spread(@gap_above(above))
+
+  // It goes its share of the limit for the gap at this very cell, to the nearest cell.
+  claim ((result.x - above.x) * 16_000 - drift.x * limit).abs() <= 8000
+  claim ((result.y - above.y) * 16_000 - drift.y * limit).abs() <= 8000
+
+  // No grain strays past that limit.
+  claim above.steps_to(result) * 16 <= limit + 8
+
   reach = spread(@hold.height - @cake.height_at(above))
   above.plus(cell(nearest_cell(drift.x * reach), nearest_cell(drift.y * reach)))
+}
+
+// The same grain never lands nearer for falling through a wider gap, whether that's because the
+// stencil is higher or because the cake is lower there.
+pub proof fn wider_gap_lands_no_nearer(
+  narrow: Kitchen,
+  here: Cell,
+  wide: Kitchen,
+  there: Cell,
+  drift: Drift,
+) {
+  require narrow.gap_above(here) <= wide.gap_above(there)
+  claim here.steps_to(narrow.landing(here, drift)) <= there.steps_to(wide.landing(there, drift))
 }
 
 fn nearest_cell(drifted: Int) -> Int { (drifted + 8000).floor_div(16_000) }

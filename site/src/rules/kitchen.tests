@@ -1,3 +1,4 @@
+import ./cake { Crumb }
 import ./samples { cake_height, from_center, pour, slotted_kitchen }
 
 test "a grain stops on the paper, or falls past it to the cake or the table" {
@@ -28,6 +29,19 @@ test "a grain drifts only as far as the stencil's height allows" {
 
   room.move_stencil(Hold { center: cake.center, height: cake_height + 88 + 256 })
   expect room.landing(slot, drift) == from_center(21, -3)
+}
+
+test "under one stencil, a grain drifts least over a bump, and most over the table" {
+  bump = from_center(30, 0)
+  room = Kitchen(
+    Cake(at => Crumb { height: if at == bump { 528 } else { 400 }, is_moist: false }),
+    _ => -16,
+    Hold { center: cake.center, height: 744 },
+  )
+
+  // The gaps are 216, 344 and 744 grains.
+  (x, drifted) = each((30, 3), (31, 6), (140, 15))
+  expect room.landing(from_center(x, 0), Drift { y: 1000 }) == from_center(x, drifted)
 }
 
 test "an empty sieve gives nothing, and the others are still full" {
