@@ -67,6 +67,9 @@ pub fn Grid.has(self, at: Cell) -> Bool {
 
 // A cell that's outside the grid gets the number of the nearest one inside.
 pub fn Grid.index_of(self, at: Cell) -> Size {
+  // No two cells of the grid share a number.
+  claim if @has(at) { result < @size() and @cell_at(result) == at }
+
   (at.y - @top).clamp(0, @height - 1) * @width + (at.x - @left).clamp(0, @width - 1)
 }
 

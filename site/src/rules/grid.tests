@@ -10,3 +10,6 @@ expect small.index_of(cell(99, -99)) == 3 and not small.has(cell(2, 5))
 
 expect List.filled_by(6, step => cell(1, 1).toward(cell(-4, 3), step))
   == [cell(1, 1), cell(0, 1), cell(-1, 1), cell(-2, 2), cell(-3, 2), cell(-4, 3)]
+
+expect cell(-3, 4).is_within(5) and not cell(4, -4).is_within(5)
+expect Side.all.map(side => side.step) == [cell(-1, 0), cell(1, 0), cell(0, -1), cell(0, 1)]

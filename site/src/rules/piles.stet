@@ -6,8 +6,18 @@ import ./powder { Powder, Tally }
 pub const visible_grains = 8
 
 fn face_of(pile: [Powder]) -> u32 {
+  claim depth_in(result) == min(pile.size, 0x3fff)
+  claim every under in 0..min(pile.size, visible_grains) {
+    grain_in(result, under) == pile[pile.size - 1 - under]
+  }
+
   var order: u32 = 0
   for k in max(pile.size - visible_grains, 0)..pile.size {
+    spec done = k - max(pile.size - visible_grains, 0)
+
+    invariant order < 1 << (2 * done)
+    invariant every under in 0..done { (order >> (2 * under)) & 3 == Int(pile[k - 1 - under]) }
+
     order = (order <<% 2) | u32(Int(pile[k]))
   }
 

@@ -20,6 +20,9 @@ pub type Stencil { pub readonly margins: List<Margin>, pub readonly load: Piles 
 pub fn Stencil.new(margin_at: fn(Cell) -> Margin) -> Stencil {
   claim every powder: Powder { result.load.tally.of(powder) == 0 }
 
+  // The paper is solid just where it was meant to be.
+  claim every at: Cell { result.is_solid(at) == (cells.has(at) and margin_at(at) > 0) }
+
   Stencil {
     margins: List.filled_by(cells.size(), index => margin_at(cells.cell_at(index))),
     load: Piles(cells.size()),
