@@ -37,6 +37,15 @@ pub type Kitchen {
       == supply
   }
   claim every powder: Powder { @in_sieve.of(powder) >= 0 and @dissolved.of(powder) >= 0 }
+  // What's counted on the cake really lies on it, and what's counted on the table doesn't.
+  claim @on_cake.grains.size == cake.cells.size() and @on_table.grains.size == table_cells.size()
+  claim every at: Cell {
+    if cake.covers(at) {
+      @on_table.grains[table_cells.index_of(at)].is_empty()
+    } else {
+      not cake.cells.has(at) or @on_cake.grains[cake.cells.index_of(at)].is_empty()
+    }
+  }
   // Short of cutting the paper from under it, nothing takes a powder off a stencil that's held
   // within its grip.
   claim every method except [cut, spill] {
@@ -72,6 +81,14 @@ pub fn Kitchen.pile(self, at: Cell) -> read List<Powder> {
 
 // The height of that pile's top.
 pub fn Kitchen.level(self, at: Cell) -> Int { @cake.height_at(at) + @pile(at).size }
+
+// No pile on the cake or the table has changed, apart from those at these cells.
+spec fn Kitchen.differs_only_at(self, was: Kitchen, cells: [Cell]) -> Bool {
+  every other: Cell {
+    cells.any(at => table_cells.index_of(at) == table_cells.index_of(other))
+      or @pile(other) == was.pile(other)
+  }
+}
 
 // ## Falling
 
@@ -139,6 +156,7 @@ pub fn Kitchen.sift(edit self, powder: Powder, above: Cell, drift: Drift) -> Boo
   spec on_paper = above.minus((old @hold).center)
   spec below = old @landing(above, drift)
   claim result == (old @in_sieve.of(powder) > 0)
+  claim if not result { identical(self, old self) }
 
   // Solid paper stops every grain that lands on it, and nothing else does.
   claim if (old @stencil).is_solid(on_paper) {
@@ -147,10 +165,13 @@ pub fn Kitchen.sift(edit self, powder: Powder, above: Cell, drift: Drift) -> Boo
 
   claim if result and (old @stencil).is_solid(on_paper) {
     @stencil.pile(on_paper) == (old @stencil).pile(on_paper) + [powder]
+      and @stencil.differs_only_at(old @stencil, [on_paper])
   }
 
   claim if result and not (old @stencil).is_solid(on_paper) {
-    identical(@stencil, old @stencil) and @pile(below) == (old self).pile(below) + [powder]
+    identical(@stencil, old @stencil)
+      and @pile(below) == (old self).pile(below) + [powder]
+      and @differs_only_at(old self, [below])
   }
 
   if @in_sieve.of(powder) == 0 { return false }
@@ -179,6 +200,7 @@ pub fn Kitchen.slip(edit self, from: Cell, side: Side) -> Bool {
   claim if result and (old @pile(from)).last() is some(top) {
     @pile(from) + [top] == old @pile(from)
       and @pile(from.plus(side.step)) == old @pile(from.plus(side.step)) + [top]
+      and @differs_only_at(old self, [from, from.plus(side.step)])
   }
 
   to = from.plus(side.step)
@@ -198,6 +220,15 @@ pub fn Kitchen.slip(edit self, from: Cell, side: Side) -> Bool {
 
 // The same for a pile on the stencil, which spreads over the paper but never leaves it.
 pub fn Kitchen.slip_on_stencil(edit self, from: Cell, side: Side) -> Bool {
+  spec paper = old @stencil
+  spec next = from.plus(side.step)
+  claim result
+    == (paper.is_solid(from)
+      and paper.is_solid(next)
+      and paper.pile(from).last() is some(top)
+      and paper.pile(from).size - paper.pile(next).size > top.repose)
+  claim if result { @stencil.has_shifted(paper, from, next) } else { identical(self, old self) }
+
   to = from.plus(side.step)
   if not @stencil.is_solid(from) or not @stencil.is_solid(to) { return false }
   powder = @stencil.pile(from).last() else return false
@@ -219,12 +250,20 @@ pub fn Kitchen.slide(edit self, from: Cell, toward: Cell, drift: Drift) -> Slide
   claim if result is :fell(_, onto) and (old @stencil).pile(from).last() is some(grain) {
     @stencil.pile(from) + [grain] == (old @stencil).pile(from)
       and @pile(onto) == (old self).pile(onto) + [grain]
+      and @stencil.differs_only_at(old @stencil, [from])
+      and @differs_only_at(old self, [onto])
   }
 
   // It stays on the paper just if its whole path is solid. Otherwise it leaves at the first cell
   // that isn't, and drifts from there as a sifted grain would.
   spec stop = (old @stencil).end_of_slide(from, toward)
-  claim if result == :slid { stop == toward and @stencil.is_solid(toward) }
+  claim if result == :slid {
+    stop == toward
+      and @stencil.is_solid(toward)
+      and @stencil.has_shifted(old @stencil, from, toward)
+      and @differs_only_at(old self, [])
+  }
+
   claim if result is :fell(above, onto) {
     not @stencil.is_solid(stop)
       and above == stop.plus(@hold.center)
@@ -256,7 +295,8 @@ fn Kitchen.spill(edit self, from: Cell, onto: Cell) {
 
 // Dissolves the grain that touches the cake at this cell, if there's fruit there.
 pub fn Kitchen.soak(edit self, at: Cell) {
-  claim if not @cake.is_moist(at) { identical(self, old self) }
+  claim if not @cake.is_moist(at) or (old self).pile(at).is_empty() { identical(self, old self) }
+  claim @differs_only_at(old self, [at])
   claim if @cake.is_moist(at) and (old self).pile(at).first() is some(lowest) {
     @pile(at) == (old self).pile(at)[1..]
       and @dissolved.of(lowest) == (old @dissolved).of(lowest) + 1

@@ -35,6 +35,22 @@ pub fn Stencil.is_solid(self, at: Cell) -> Bool {
 
 pub fn Stencil.pile(self, at: Cell) -> read List<Powder> { @load.grains[cells.index_of(at)] }
 
+// No pile has changed, apart from those at these cells.
+pub spec fn Stencil.differs_only_at(self, was: Stencil, changed: [Cell]) -> Bool {
+  every index in 0..cells.size() {
+    changed.any(at => cells.index_of(at) == index) or @load.grains[index] == was.load.grains[index]
+  }
+}
+
+// One grain has gone from the top of a pile to the top of another, or else back where it was.
+pub spec fn Stencil.has_shifted(self, was: Stencil, from: Cell, to: Cell) -> Bool {
+  top = was.pile(from).last() else return false
+  if cells.index_of(from) == cells.index_of(to) { return @differs_only_at(was, []) }
+  @pile(from) + [top] == was.pile(from)
+    and @pile(to) == was.pile(to) + [top]
+    and @differs_only_at(was, [from, to])
+}
+
 spec fn Stencil.is_solid_before(self, from: Cell, to: Cell, step: Int) -> Bool {
   every earlier in 1..step { @is_solid(from.toward(to, earlier)) }
 }
