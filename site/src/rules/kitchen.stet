@@ -54,6 +54,23 @@ pub type Kitchen {
         or @stencil.load.tally.of(powder) >= (old @stencil).load.tally.of(powder)
     }
   }
+  // Each thing is changed only by the methods that are listed for it, and their own claims say how.
+  // So only fruit dissolves a grain, and only a slip, a slide or a cut takes one from its place on
+  // the paper.
+  claim every method except [soak] { identical(@dissolved, old @dissolved) }
+  claim every method except [sift, sweep] { identical(@in_sieve, old @in_sieve) }
+  claim every method except [sift, slip_on_stencil, slide, spill, cut, change_stencil] {
+    identical(@stencil, old @stencil)
+  }
+  claim every method except [cut, change_stencil] { @stencil.margins == (old @stencil).margins }
+  claim every method except [sift, slip, slide, spill, cut, soak] {
+    identical(@on_cake, old @on_cake)
+  }
+  claim every method except [sift, slip, slide, spill, cut, sweep] {
+    identical(@on_table, old @on_table)
+  }
+  claim every method except [move_stencil] { @hold == old @hold }
+  claim every method { identical(@cake, old @cake) }
   // What has dissolved never comes back.
   claim every method {
     every powder: Powder { @dissolved.of(powder) >= (old @dissolved).of(powder) }
@@ -71,7 +88,11 @@ pub fn Kitchen.new(take baked: Cake, margin_at: fn(Cell) -> stencil.Margin, hold
   }
 }
 
-pub fn Kitchen.move_stencil(edit self, hold: Hold) { @hold = hold }
+pub fn Kitchen.move_stencil(edit self, hold: Hold) {
+  claim @hold == hold
+
+  @hold = hold
+}
 
 // The pile on the cake at this cell, or on the table if the cake isn't there.
 pub fn Kitchen.pile(self, at: Cell) -> read List<Powder> {
@@ -287,6 +308,13 @@ pub fn Kitchen.slide(edit self, from: Cell, toward: Cell, drift: Drift) -> Slide
 
 // Drops the top grain of a pile on the stencil onto the cake or the table.
 fn Kitchen.spill(edit self, from: Cell, onto: Cell) {
+  claim if (old @stencil).pile(from).last() is some(grain) {
+    @stencil.pile(from) + [grain] == (old @stencil).pile(from)
+      and @pile(onto) == (old self).pile(onto) + [grain]
+  }
+
+  claim @stencil.differs_only_at(old @stencil, [from]) and @differs_only_at(old self, [onto])
+
   powder = @stencil.take_top(from) else return
   land(edit @on_cake, edit @on_table, onto, powder)
 }
@@ -312,13 +340,44 @@ pub fn Kitchen.soak(edit self, at: Cell) {
 // Brings an edge of the paper this close to one of its cells. If that cuts the cell away, its pile
 // drops straight down.
 pub fn Kitchen.cut(edit self, at: Cell, margin: stencil.Margin) {
+  spec was = old self
+  spec below = at.plus(was.hold.center)
+  claim every other: Cell {
+    @stencil.is_solid(other) == (was.stencil.is_solid(other) and (other != at or margin > 0))
+  }
+
+  // Paper that stays solid keeps its pile. Otherwise the whole pile lands just below, top first.
+  claim if @stencil.is_solid(at) or not was.stencil.is_solid(at) {
+    identical(@stencil.load, was.stencil.load) and @differs_only_at(was, [])
+  } else {
+    @pile(below) == was.pile(below) + was.stencil.pile(at).reversed()
+      and @stencil.differs_only_at(was.stencil, [at])
+      and @differs_only_at(was, [below])
+  }
+
   if not stencil.cells.has(at) { return }
-  while margin <= 0 and not @stencil.pile(at).is_empty() { @spill(at, at.plus(@hold.center)) }
+  while margin <= 0 and not @stencil.pile(at).is_empty() {
+    invariant margin <= 0 and was.stencil.is_solid(at) or identical(self, was)
+    invariant @pile(below) + @stencil.pile(at).reversed()
+      == was.pile(below) + was.stencil.pile(at).reversed()
+    invariant @stencil.differs_only_at(was.stencil, [at]) and @differs_only_at(was, [below])
+
+    @spill(at, at.plus(@hold.center))
+  }
+
   @stencil.trim(at, margin)
 }
 
 // Takes a new sheet of paper, unless there's still powder on the old one.
 pub fn Kitchen.change_stencil(edit self, margin_at: fn(Cell) -> stencil.Margin) -> Bool {
+  claim result == every powder: Powder { (old @stencil).load.tally.of(powder) == 0 }
+  claim if not result { identical(self, old self) }
+  claim if result {
+    every at: Cell {
+      @stencil.is_solid(at) == (stencil.cells.has(at) and margin_at(at) > 0)
+    }
+  }
+
   if Powder.all.any(powder => @stencil.load.tally.of(powder) != 0) { return false }
   @stencil = Stencil(margin_at)
   true
@@ -326,5 +385,26 @@ pub fn Kitchen.change_stencil(edit self, margin_at: fn(Cell) -> stencil.Margin) 
 
 // Returns a pile on the table to the sieve.
 pub fn Kitchen.sweep(edit self, at: Cell) {
-  while @on_table.take_top(table_cells.index_of(at)) is some(powder) { @in_sieve.add(powder, 1) }
+  claim if cake.covers(at) {
+    @differs_only_at(old self, [])
+  } else {
+    @pile(at).is_empty() and @differs_only_at(old self, [at])
+  }
+
+  claim if not cake.covers(at) {
+    every powder: Powder {
+      @in_sieve.of(powder)
+        == (old @in_sieve).of(powder) + (old self).pile(at).count(grain => grain == powder)
+    }
+  }
+
+  while @on_table.take_top(table_cells.index_of(at)) is some(powder) {
+    invariant every kind: Powder {
+      @in_sieve.of(kind) + @on_table.grains[table_cells.index_of(at)].count(grain => grain == kind)
+        == (old @in_sieve).of(kind)
+          + (old @on_table).grains[table_cells.index_of(at)].count(grain => grain == kind)
+    }
+
+    @in_sieve.add(powder, 1)
+  }
 }

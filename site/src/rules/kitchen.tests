@@ -77,6 +77,16 @@ test "a steep pile spreads over the paper, but not into a hole" {
   expect room.stencil.pile(cell(9, 0)).size == 27 and room.stencil.pile(cell(8, 0)).size == 23
 }
 
+test "a pile on the paper stands at its powder's steepest step, and one grain more slips" {
+  powder = each(Powder.all)
+  var room = slotted_kitchen()
+  pour(edit room, powder, from_center(0, 0), powder.repose)
+  expect Side.all.all(side => not room.slip_on_stencil(cell(0, 0), side))
+
+  pour(edit room, powder, from_center(0, 0), 1)
+  expect room.slip_on_stencil(cell(0, 0), :far) and room.stencil.pile(cell(0, -1)) == [powder]
+}
+
 test "a grain holds at its grip, and one degree more slides it" {
   powder = each(Powder.all)
   var room = slotted_kitchen()
@@ -132,6 +142,15 @@ test "cutting under a pile drops it, and cutting beside it doesn't" {
   room.cut(cell(0, 0), 0)
   room.cut(cell(0, 0), 16)
   expect not room.stencil.is_solid(cell(0, 0)) and room.pile(from_center(0, 0)).size == 3
+}
+
+test "a pile that's cut free drops straight down, top first, however high the stencil is" {
+  var room = slotted_kitchen()
+  room.move_stencil(Hold { center: from_center(5, 0), height: cake_height + 500 })
+  pour(edit room, :sugar, from_center(0, 0), 2)
+  pour(edit room, :cocoa, from_center(0, 0), 1)
+  room.cut(cell(-5, 0), 0)
+  expect room.pile(from_center(0, 0)) == [:cocoa, :sugar, :sugar]
 }
 
 test "a stencil can't be thrown away with powder on it" {
