@@ -5,9 +5,14 @@ import widgets/dialog
 import widgets/shortcuts
 import widgets/toasts
 import widgets/tooltips
+import ./game { Game }
 import ./page/controls { Controls, commands }
 import ./page/heading { Heading }
 import ./page/session { send }
+import ./rules/kitchen { Kitchen }
+
+// A new kitchen would start its count outside the rules, so only a new game may make one.
+claim never uses Kitchen.new except [Game.new]
 
 view Page() {
   var keys = shortcuts.Listener()

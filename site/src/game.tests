@@ -117,6 +117,23 @@ test "the tilt that's asked for is the one that the rules see" {
   expect game.world.room.stencil.load.tally.total() < load
 }
 
+test "powder that's sifted onto the paper while a new cake is on its way stays there" {
+  var game = Game(1)
+  game.handle(:run(:new_cake))
+  game.run_for(20)
+  game.point_at(vec3(176, 24, 4))
+  game.handle(:press)
+  game.run_for(40)
+  game.handle(:release)
+  load = game.world.room.stencil.load.tally.of(:sugar)
+  expect load > 10_000 and game.world.bake.flavor == :chocolate
+
+  game.run_for(300)
+  room = game.world.room
+  expect game.world.bake.flavor == :sponge and not game.baker.is_busy()
+  expect room.stencil.load.tally.of(:sugar) == load and room.in_sieve.of(:sugar) == supply - load
+}
+
 fn grains_in(heaps: Piles) -> Int { heaps.grains.sum(pile => pile.size) }
 
 test "whatever the visitor does in the middle of whatever the baker does, every grain can be found" {

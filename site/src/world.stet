@@ -13,7 +13,6 @@ import ./motion/specks { Speck, Specks }
 import ./rules/cake
 import ./rules/grid { cell }
 import ./rules/kitchen { Kitchen, table_cells }
-import ./rules/stencil
 
 // `folds` is how many times the design on this cake repeats. `knife` is a place on the paper.
 // `spilled` counts the grains that have slid onto the cake since the stencil came over it.
@@ -110,8 +109,7 @@ pub fn World.sweep_column(edit self, x: Int) {
   }
 }
 
-// A new cake starts a new count, with full sieves. The stencil keeps its holes.
 pub fn World.bring_cake(edit self, flavor: Flavor, folds: Int) {
   (@bake, @folds) = (Bake(flavor, folds, edit @dice), folds)
-  @room = Kitchen(@bake.cake(), at => @room.stencil.margins[stencil.cells.index_of(at)], @room.hold)
+  @room.change_cake(@bake.cake())
 }

@@ -36,6 +36,8 @@ task find_gpu {
 
 // The game keeps nothing on the GPU, so while that's gone it only has to wait.
 pub fn play(canvas: HTMLCanvasElement) {
+  claim Game.new.calls.size <= 1
+
   // Every visit opens with the same cake, and goes its own way from there.
   var running = Game(1)
   running.world.dice = Dice(u32(Random.below(1_000_000_000)))

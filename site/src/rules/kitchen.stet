@@ -57,26 +57,29 @@ pub type Kitchen {
   // Each thing is changed only by the methods that are listed for it, and their own claims say how.
   // So only fruit dissolves a grain, and only a slip, a slide or a cut takes one from its place on
   // the paper.
-  claim every method except [soak] { identical(@dissolved, old @dissolved) }
-  claim every method except [sift, sweep] { identical(@in_sieve, old @in_sieve) }
+  claim every method except [soak, change_cake] { identical(@dissolved, old @dissolved) }
+  claim every method except [sift, sweep, change_cake] { identical(@in_sieve, old @in_sieve) }
   claim every method except [sift, slip_on_stencil, slide, spill, cut, change_stencil] {
     identical(@stencil, old @stencil)
   }
   claim every method except [cut, change_stencil] { @stencil.margins == (old @stencil).margins }
-  claim every method except [sift, slip, slide, spill, cut, soak] {
+  claim every method except [sift, slip, slide, spill, cut, soak, change_cake] {
     identical(@on_cake, old @on_cake)
   }
-  claim every method except [sift, slip, slide, spill, cut, sweep] {
+  claim every method except [sift, slip, slide, spill, cut, sweep, change_cake] {
     identical(@on_table, old @on_table)
   }
   claim every method except [move_stencil] { @hold == old @hold }
-  claim every method { identical(@cake, old @cake) }
-  // What has dissolved never comes back.
-  claim every method {
+  claim every method except [change_cake] { identical(@cake, old @cake) }
+  // What has dissolved never comes back, though it leaves with its cake.
+  claim every method except [change_cake] {
     every powder: Powder { @dissolved.of(powder) >= (old @dissolved).of(powder) }
   }
 
 pub fn Kitchen.new(take baked: Cake, margin_at: fn(Cell) -> stencil.Margin, hold: Hold) -> Kitchen {
+  claim identical(result.cake, baked) and result.hold == hold
+  claim every powder: Powder { result.in_sieve.of(powder) == supply }
+
   Kitchen {
     cake: baked,
     stencil: Stencil(margin_at),
@@ -381,6 +384,20 @@ pub fn Kitchen.change_stencil(edit self, margin_at: fn(Cell) -> stencil.Margin) 
   if Powder.all.any(powder => @stencil.load.tally.of(powder) != 0) { return false }
   @stencil = Stencil(margin_at)
   true
+}
+
+// A new cake starts a new count. The stencil keeps its load, and the rest of the supply is in the
+// sieves.
+pub fn Kitchen.change_cake(edit self, take baked: Cake) {
+  claim identical(@cake, baked)
+  claim every powder: Powder {
+    @in_sieve.of(powder) == supply - @stencil.load.tally.of(powder)
+  }
+
+  var refilled = Tally(supply)
+  for powder in Powder.all { refilled.add(powder, -@stencil.load.tally.of(powder)) }
+  (@cake, @in_sieve, @dissolved) = (baked, refilled, Tally())
+  (@on_cake, @on_table) = (Piles(cake.cells.size()), Piles(table_cells.size()))
 }
 
 // Returns a pile on the table to the sieve.

@@ -160,6 +160,20 @@ test "a stencil can't be thrown away with powder on it" {
   expect not room.change_stencil(_ => -16) and room.stencil.pile(cell(0, 0)) == [:sugar]
 }
 
+test "a new cake clears the cake, the table and what's dissolved, but not the paper" {
+  var room = slotted_kitchen()
+  for x in [0, 15, 200] { pour(edit room, :cocoa, from_center(x, 0), 5) }
+  room.cut(cell(100, 0), 0)
+  pour(edit room, :sugar, from_center(100, 0), 1)
+  room.soak(from_center(100, 0))
+  expect room.dissolved.total() == 1
+
+  room.change_cake(Cake(_ => Crumb { height: 300, is_moist: false }))
+  expect room.level(from_center(15, 0)) == 300 and room.level(from_center(200, 0)) == 0
+  expect room.stencil.pile(cell(0, 0)).size == 5 and room.in_sieve.of(:cocoa) == supply - 5
+  expect room.dissolved.total() == 0 and room.in_sieve.of(:sugar) == supply
+}
+
 test "sweeping returns the table's powder to the sieve, and leaves the cake's" {
   var room = slotted_kitchen()
   for at in [from_center(15, 0), from_center(200, 0)] {
