@@ -2,7 +2,7 @@ import shading { Vec3, vec3 }
 import ./motion/dice { Dice }
 import ./motion/places { board_center }
 import ./rules/grid { cell }
-import ./rules/kitchen { supply }
+import ./rules/kitchen { Hold, supply }
 import ./rules/piles { Piles }
 
 fn Game.run_for(edit self, steps: Int) {
@@ -115,6 +115,16 @@ test "the tilt that's asked for is the one that the rules see" {
   game.handle(:hold_at_tilt(12))
   game.run_for(120)
   expect game.world.room.stencil.load.tally.total() < load
+}
+
+test "the height that's asked for is the one that the rules see" {
+  var game = loaded()
+  raise = each(0, 20, 50)
+  game.handle(:hold_at_height(raise))
+  game.run_for(180)
+
+  // The paper rests 61 cells up, and a cell is 8 grains high.
+  expect game.world.room.hold == Hold { center: cell(-168, 24), height: (61 + raise) * 8 }
 }
 
 test "powder that's sifted onto the paper while a new cake is on its way stays there" {

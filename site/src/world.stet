@@ -31,6 +31,8 @@ pub type World {
   verdict: Verdict? = none,
   steps: Int = 0,
 }
+  // Only the knife takes a powder off paper that's left within its grip.
+  claim every method except [cut, put_knife_down] { @room.keeps_gripped_load(old @room) }
 
 // How the lifting of a loaded stencil turned out.
 pub type Verdict = crisp | landslide(grains: Int)
@@ -45,6 +47,9 @@ pub fn World.new(seed: u32) -> World {
 }
 
 pub fn World.step(edit self) {
+  // The rules see the paper where the hand has it.
+  claim @room.hold == @hand.pose.hold()
+
   @steps += 1
   @paper_away.step()
   @cake_away.step()

@@ -20,6 +20,8 @@ const cells_soaked_each_step = 600
 const wall = 1_000_000
 
 pub fn settle(edit room: Kitchen, edit dice: Dice, step: Int) {
+  claim room.keeps_gripped_load(old room)
+
   slip_on_cake(edit room, step)
   slip_on_table(edit room, step)
   slip_on_stencil(edit room, step)

@@ -75,6 +75,8 @@ pub fn Sieves.is_sifting(self) -> Bool {
 }
 
 pub fn Sieves.sift(self, edit room: Kitchen, edit dice: Dice, edit specks: Specks, paper: Pose) {
+  claim room.keeps_gripped_load(old room)
+
   if not @is_sifting() { return }
   mesh = @places[Int(@chosen)]
   for grain in 0..grains_each_step {

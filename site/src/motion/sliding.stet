@@ -24,6 +24,8 @@ pub data Fall { powder: Powder, above: Cell, onto: Cell }
 
 // `downhill` has a length of 1.
 pub fn slide(edit room: Kitchen, edit dice: Dice, downhill: Vec2, step: Int) -> List<Fall> {
+  claim room.keeps_gripped_load(old room)
+
   if room.hold.tilt <= least_grip { return [] }
   one_in = 5 * max(room.stencil.load.tally.total(), heavy_load) / heavy_load
 

@@ -114,6 +114,13 @@ spec fn Kitchen.differs_only_at(self, was: Kitchen, cells: [Cell]) -> Bool {
   }
 }
 
+// The paper has lost none of any powder whose grip it's now within.
+pub spec fn Kitchen.keeps_gripped_load(self, was: Kitchen) -> Bool {
+  every powder: Powder {
+    @hold.tilt > powder.grip or @stencil.load.tally.of(powder) >= was.stencil.load.tally.of(powder)
+  }
+}
+
 // ## Falling
 
 // The farthest that a grain drifts, in sixteenths of a cell, as it falls through a gap of this many
