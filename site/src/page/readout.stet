@@ -31,7 +31,7 @@ pub fn Readout.of(game: Game) -> Readout {
   (room, holder) = (game.world.room, game.world.hand)
   Readout {
     status: game.baker.doing(game.world) else hint(game.visitor.tool, room),
-    grains: Whereabouts.all.map(place => tally_of(room, place).total()),
+    grains: ledger(room),
     tool: game.visitor.tool,
     is_baker_on_duty: game.baker.is_on_duty,
     is_over_cake: holder.pose.is_over_cake(),
@@ -39,6 +39,13 @@ pub fn Readout.of(game: Game) -> Readout {
     tilt: room.hold.tilt,
     wanted_tilt: holder.goal.tilt(),
   }
+}
+
+fn ledger(room: Kitchen) -> List<Int> {
+  // The counts that are shown leave out no grain, and count none twice.
+  claim result.sum() == 4 * kitchen.supply
+
+  Whereabouts.all.map(place => tally_of(room, place).total())
 }
 
 fn tally_of(room: Kitchen, place: Whereabouts) -> Tally {
