@@ -13,7 +13,8 @@ import ./specks { Specks }
 pub const radius: F32 = 30
 pub const grains_each_step = 1200
 
-// A sieve stays in this rectangle, so that its powder always falls on the table.
+// A sieve stays in this rectangle, so that it's always over the table. A grain that drifts past the
+// table's edge lands at the edge.
 const reach = vec2(340, 200)
 
 // It's held this far above the paper or the cake.

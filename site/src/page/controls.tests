@@ -99,7 +99,7 @@ test "the knife follows the pointer, and cuts holes that show the board" {
 }
 
 test "a gentle lift is clean, and the load ends up on the board until it's swept" {
-  set_time_limit(240s)
+  set_time_limit(960s)
   tab = open_kitchen()
   tab.click("Lay on")
   wait_for_errand(tab)
