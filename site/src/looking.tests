@@ -39,6 +39,8 @@ pub fn is_chocolate(color: TestColor) -> Bool {
   30 < color.r < 130 and color.r > color.g + 12 and color.g >= color.b
 }
 
+pub fn is_sponge(color: TestColor) -> Bool { color.r > 180 and color.r > color.b + 90 }
+
 pub fn is_wood(color: TestColor) -> Bool {
   140 < color.r < 215 and color.r > color.g + 25 and color.g > color.b + 25
 }
@@ -62,3 +64,6 @@ pub fn is_cocoa(color: TestColor) -> Bool {
 }
 
 pub fn is_green(color: TestColor) -> Bool { color.g > color.r + 10 and color.g > color.b + 50 }
+
+// A few specks of matcha, in front of chocolate or a berry.
+pub fn is_tinged_green(color: TestColor) -> Bool { color.g > color.b + 25 }

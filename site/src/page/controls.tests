@@ -1,8 +1,9 @@
 // These use the page as a visitor would, and read back its words and its picture.
 import shading { Vec3, direction, vec2, vec3 }
-import test_tabs { BrowserTab, becomes_true, css, role, wait }
+import test_tabs { BrowserTab, TestColor, becomes_true, css, role, wait }
 import ../looking {
-  is_chocolate, is_green, is_paper, is_pink, is_sugar, is_wood, look, open_kitchen, pixel_of,
+  is_blue_paint, is_china, is_chocolate, is_green, is_paper, is_pink, is_sponge, is_sugar, is_tinged_green, is_wood,
+  look, open_kitchen, pixel_of,
 }
 
 with test_tabs
@@ -32,6 +33,17 @@ fn hold_over(tab: BrowserTab, place: Vec3, time: Duration) {
   tab.pointer_down()
   wait(time)
   tab.pointer_up()
+}
+
+// The sieve is in place before it's shaken, so it leaves no trail.
+fn look_while_sifting(tab: BrowserTab, aim: Vec3, places: [Vec3]) -> List<TestColor> {
+  point_at(tab, aim)
+  wait(500ms)
+  tab.pointer_down()
+  wait(600ms)
+  colors = look(tab, places)
+  tab.pointer_up()
+  colors
 }
 
 test "the baker says what's going on, stops when asked, and starts again" {
@@ -153,7 +165,57 @@ test "a new cake is a different one, and starts the count again" {
   tab.click("Hand")
   wait(1s)
   [crust] = look(tab, [vec3(-168, 24, 46)]) else never
-  expect crust.r > 180 and crust.r > crust.b + 90 and ledger(tab) == [8_000_000, 0, 0, 0, 0]
+  expect is_sponge(crust) and ledger(tab) == [8_000_000, 0, 0, 0, 0]
+}
+
+test "the old cake rises out of the picture, and the new one comes down onto the empty plate" {
+  set_time_limit(960s)
+  tab = open_kitchen()
+  places = [vec3(-168, 24, 0), vec3(-168, 24, 300)]
+  tab.click("New cake")
+  expect becomes_true(5s, () => status(tab) == "Fetching a fresh honey sponge.")
+
+  // Each cake takes 0.9 s to go or to come, and a look takes 70 ms.
+  wait(470ms)
+  [under_old, old_cake] = look(tab, places) else never
+  expect is_china(under_old) and is_chocolate(old_cake)
+
+  wait(260ms)
+  [plate, table] = look(tab, places) else never
+  expect is_china(plate) and is_blue_paint(table)
+
+  wait(300ms)
+  [under_new, new_cake] = look(tab, places) else never
+  expect is_china(under_new) and is_sponge(new_cake)
+
+  wait(600ms)
+  [served, above] = look(tab, places) else never
+  expect is_sponge(served) and is_blue_paint(above)
+}
+
+test "specks fall through the holes of a high stencil, and the paper hides those behind it" {
+  set_time_limit(960s)
+  tab = open_kitchen()
+  tab.click("New stencil")
+  tab.click("Blank paper")
+  wait_for_errand(tab)
+  for y in [0, 130] { hold_over(tab, vec3(176, 24 + F32(y), 4), 1s) }
+  tab.click("Lay on")
+  wait_for_errand(tab)
+  tab.type("Height", "50")
+  tab.click("Matcha")
+  wait(2s)
+
+  // The paper is 111 up, and hides what falls through its middle.
+  behind_paper = List.filled_by(10, k => vec3(-173 + F32(k), 24, 60))
+  expect look_while_sifting(tab, vec3(-168, 24 - 10, 111), behind_paper).all(is_paper)
+
+  // From the hole by its near edge, specks fall into view, and leave no powder where they're seen.
+  below_edge = List.filled_by(10, k => vec3(-173 + F32(k), 24 + 130, 83))
+  falling = look_while_sifting(tab, vec3(-168, 24 + 112, 111), below_edge)
+  expect falling.count(is_tinged_green) >= 4
+  wait(1s)
+  expect not look(tab, below_edge).any(is_tinged_green)
 }
 
 test "the help lists the keys" {
