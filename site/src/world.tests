@@ -1,0 +1,75 @@
+import shading { vec2 }
+import ./motion/hand { Pose }
+import ./rules/grid { Cell }
+import ./rules/samples { pour }
+
+fn World.run_for(edit self, steps: Int) {
+  for _ in 0..steps { @step() }
+}
+
+// Blank paper is held here, with a patch of sugar at its center.
+fn loaded_at(at: Vec2) -> World {
+  var world = World(1)
+  world.hand = Hand(at)
+  world.step()
+  for y in -5..5 {
+    pour(edit world.room, :sugar, world.room.hold.center.plus(cell(0, y)), 5)
+  }
+
+  world
+}
+
+fn dusted_cells(room: Kitchen) -> List<Cell> {
+  List
+    .filled_by(table_cells.size(), index => table_cells.cell_at(index))
+    .filter(at => not room.pile(at).is_empty())
+}
+
+test "a load runs off the side of the paper that's drawn lowest, and specks show it falling" {
+  var world = loaded_at(board_center), most_specks = 0
+  world.hand.goal.lean = each(vec2(26, 0), vec2(-26, 0), vec2(0, 26), vec2(0, -26))
+  for _ in 0..300 {
+    world.step()
+    most_specks = max(most_specks, world.specks.under_paper.size)
+  }
+
+  paper = world.hand.pose
+  expect world.room.on_table.tally.total() == 50 and most_specks > 0
+  for at in dusted_cells(world.room) {
+    expect paper.height_over(point_of(at)) < paper.center().z - 50
+  }
+}
+
+test "a verdict counts the grains that slid onto the cake, and not those that missed it" {
+  var world = loaded_at(bake.center)
+  for x in 10..14 {
+    for y in -30..0 { world.room.cut(cell(x, y), 0) }
+  }
+
+  world.hand.goal.lean = vec2(16, 0)
+  world.run_for(400)
+  (on_cake, on_table) = (world.room.on_cake.tally.total(), world.room.on_table.tally.total())
+  expect on_cake > 0 and on_table > 0 and on_cake + on_table == 50
+
+  world.hand.goal = Pose { at: board_center }
+  world.run_for(120)
+  expect world.take_verdict() == some(:landslide(on_cake))
+
+  // The next lift starts afresh, and bare paper gets no verdict.
+  for at in [bake.center, board_center] {
+    world.hand.goal = Pose { at }
+    world.run_for(120)
+  }
+
+  expect world.take_verdict() is none
+}
+
+test "as time passes, a tower slumps in any row, and fruit dissolves what lies on it" {
+  var world = World(1)
+  (tower, berry) = (cell(-168, each(20..23)), places.cell_of(world.bake.pieces[0].at))
+  pour(edit world.room, :cocoa, tower, 100)
+  pour(edit world.room, :sugar, berry, 1)
+  world.run_for(1200)
+  expect world.room.pile(tower).size < 25 and world.room.on_cake.tally.of(:cocoa) == 100
+  expect world.room.dissolved.of(:sugar) == 1
+}
