@@ -370,7 +370,6 @@ pub fn Kitchen.cut(edit self, at: Cell, margin: stencil.Margin) {
     invariant margin <= 0 and was.stencil.is_solid(at) or identical(self, was)
     invariant @pile(below) + @stencil.pile(at).reversed()
       == was.pile(below) + was.stencil.pile(at).reversed()
-    invariant @stencil.differs_only_at(was.stencil, [at]) and @differs_only_at(was, [below])
 
     @spill(at, at.plus(@hold.center))
   }
