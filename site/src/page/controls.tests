@@ -2,8 +2,8 @@
 import shading { Vec3, direction, vec2, vec3 }
 import test_tabs { BrowserTab, TestColor, becomes_true, css, role, wait }
 import ../looking {
-  is_blue_paint, is_china, is_chocolate, is_green, is_paper, is_pink, is_sponge, is_sugar, is_tinged_green, is_wood,
-  look, open_kitchen, pixel_of,
+  is_blue_paint, is_china, is_chocolate, is_green, is_paper, is_pink, is_sponge, is_sugar,
+  is_tinged_green, is_wood, look, open_kitchen, pixel_of,
 }
 
 with test_tabs

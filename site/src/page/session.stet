@@ -36,6 +36,7 @@ task find_gpu {
 
 // The game keeps nothing on the GPU, so while that's gone it only has to wait.
 pub fn play(canvas: HTMLCanvasElement) {
+  // The count of grains is never thrown away by starting over.
   claim Game.new.calls.size <= 1
 
   // Every visit opens with the same cake, and goes its own way from there.
