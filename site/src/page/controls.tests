@@ -266,3 +266,20 @@ test "a tilted stencil is drawn with its far edge in the air" {
   wait(2s)
   expect look(tab, far_edge).all(is_paper)
 }
+
+// A high stencil lets grains drift as far as the table's edge.
+fn hold_stencil_high(tab: BrowserTab) {
+  tab.type("Height", "50")
+  tab.click("Lay on")
+  wait_for_errand(tab)
+}
+
+test "a heap at the table's edge isn't drawn beyond it" {
+  set_time_limit(240s)
+  tab = open_kitchen(800, 780)
+  hold_stencil_high(tab)
+  hold_over(tab, vec3(60, 230, 0), 2s)
+  [heap, beyond] = look(tab, [vec3(60, 225, 0), vec3(60, 270, 0)]) else never
+  expect is_sugar(heap)
+  expect is_blue_paint(beyond)
+}
