@@ -35,6 +35,10 @@ pub fn pixel_of(tab: BrowserTab, place: Vec3) -> (F64, F64) {
   (F64(pixel.x), F64(pixel.y))
 }
 
+pub fn is_about(color: TestColor, other: TestColor) -> Bool {
+  (color.r - other.r).abs() + (color.g - other.g).abs() + (color.b - other.b).abs() <= 6
+}
+
 pub fn is_chocolate(color: TestColor) -> Bool {
   30 < color.r < 130 and color.r > color.g + 12 and color.g >= color.b
 }

@@ -1,10 +1,12 @@
 // These use the page as a visitor would, and read back its words and its picture.
-import shading { Vec3, direction, vec2, vec3 }
+import shading { Vec2, Vec3, direction, vec2, vec3 }
 import test_tabs { BrowserTab, TestColor, becomes_true, css, role, wait }
 import ../looking {
-  is_blue_paint, is_china, is_chocolate, is_green, is_paper, is_pink, is_sponge, is_sugar,
+  is_about, is_blue_paint, is_china, is_chocolate, is_green, is_paper, is_pink, is_sponge, is_sugar,
   is_tinged_green, is_wood, look, open_kitchen, pixel_of,
 }
+import ../motion/sieves { resting_place }
+import ../picture/view { View }
 
 with test_tabs
 
@@ -282,4 +284,47 @@ test "a heap at the table's edge isn't drawn beyond it" {
   [heap, beyond] = look(tab, [vec3(60, 225, 0), vec3(60, 270, 0)]) else never
   expect is_sugar(heap)
   expect is_blue_paint(beyond)
+}
+
+// Places all over the picture, well away from a heap of sugar and from the sieve that it came from.
+fn places_apart_from(heap: Vec2, tab: BrowserTab) -> List<Vec3> {
+  box = tab.bounding_box(css("canvas"))
+  view = View(vec2(F32(box.width), F32(box.height)))
+  List
+    .filled_by(400, k => (vec2(F32(k % 20), F32(k / 20)) + 0.5) / 20)
+    .map(uv => view.unproject(view.from_canvas(uv), 0))
+    .filter(at => (at - heap).length() > 70 and (at - resting_place(:sugar).xy()).length() > 50)
+    .map(at => Vec3.of(at, 0))
+}
+
+test "a heap at any edge of the table is drawn there, and nowhere else" {
+  set_time_limit(960s)
+  tab = open_kitchen()
+  hold_stencil_high(tab)
+  tab.press("h")
+
+  // The paper takes a moment to come to rest.
+  wait(2s)
+  for (heap, width, height) in [
+    (vec2(-340, 190), 1100, 420),
+    (vec2(340, 60), 1100, 420),
+    (vec2(90, 200), 700, 690),
+    (vec2(-330, -200), 700, 690),
+  ] {
+    tab.resize(width, height)
+    wait(200ms)
+    places = [Vec3.of(heap, 0)] + places_apart_from(heap, tab)
+    before = look(tab, places)
+
+    // The sieve is in place before it's shaken, and taking the hand sends it home.
+    tab.press("1")
+    point_at(tab, places[0])
+    wait(500ms)
+    hold_over(tab, places[0], 2s)
+    tab.press("h")
+    wait(2s)
+    after = look(tab, places)
+    expect after[0].b > before[0].b + 40
+    for k in 1..places.size { expect is_about(after[k], before[k]) }
+  }
 }
