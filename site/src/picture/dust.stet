@@ -51,7 +51,11 @@ fn texel_of(face: u32) -> Rgba {
   (color * (F32(depth) / max(hidden, opacity))).with_alpha(F32(depth))
 }
 
-fn Dust.texel_at(self, at: Vec2) -> Rgba { @texture.sample((at - @corner) / @size) }
+// The picture goes on past the last cell, and a texture would repeat its edge there.
+fn Dust.texel_at(self, at: Vec2) -> Rgba {
+  uv = (at - @corner) / @size
+  if 0 <= uv.x <= 1 and 0 <= uv.y <= 1 { @texture.sample(uv) } else { transparent }
+}
 
 // The color of a surface with this powder on it. `slope` is the surface's own.
 pub fn Dust.over(self, surface: Rgb, at: Vec2, slope: Vec2, sun: F32) -> Rgb {
