@@ -1,6 +1,7 @@
 import shading { vec2 }
 import ./motion/hand { Pose }
 import ./rules/grid { Cell }
+import ./rules/kitchen { Drift }
 import ./rules/samples { pour }
 
 fn World.run_for(edit self, steps: Int) {
@@ -72,4 +73,18 @@ test "as time passes, a tower slumps in any row, and fruit dissolves what lies o
   world.run_for(1200)
   expect world.room.pile(tower).size < 25 and world.room.on_cake.tally.of(:cocoa) == 100
   expect world.room.dissolved.of(:sugar) == 1
+}
+
+test "a tilted stencil prints more sharply by its low edge than by its high one" {
+  var world = World(1)
+  world.hand = Hand(bake.center)
+  world.hand.goal.lean = vec2(20, 0)
+  world.run_for(120)
+  for x in [-90, 90] {
+    world.room.cut(cell(x, 0), 0)
+    expect world.room.sift(:sugar, cake.center.plus(cell(x, 0)), Drift { y: 1000 })
+  }
+
+  // The holes are about 102 and 36 cells above the cake.
+  expect dusted_cells(world.room).map(at => at.minus(cake.center)) == [cell(90, 5), cell(-90, 17)]
 }
