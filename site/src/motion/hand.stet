@@ -3,7 +3,7 @@
 import math { tau }
 import shading { Vec2, Vec3, round, smoothstep, vec2 }
 import ../baking/bake
-import ../rules/kitchen { Hold }
+import ../rules/kitchen { Hold, Rise }
 import ../rules/stencil
 import ./places { board_center, cell_of, in_grains, point_of, step_seconds }
 
@@ -73,5 +73,11 @@ pub fn Pose.is_over_cake(self) -> Bool {
 pub fn Pose.is_clear_of_cake(self) -> Bool { (@at - bake.center).length() > touching + 20 }
 
 pub fn Pose.hold(self) -> Hold {
-  Hold { center: cell_of(@at), height: in_grains(@center().z), tilt: @tilt() }
+  rise = @slope() * paper_radius
+  Hold {
+    center: cell_of(@at),
+    height: in_grains(@center().z),
+    tilt: @tilt(),
+    rise: Rise { right: in_grains(rise.x), near: in_grains(rise.y) },
+  }
 }

@@ -12,7 +12,25 @@ pub const supply = 2_000_000
 pub const table_cells = Grid { left: -384, top: -240, width: 768, height: 480 }
 
 // How the stencil is held. `height` is its center's, in grains, and `tilt` is in degrees.
-pub data Hold { center: Cell, height: Int, tilt: Int = 0 }
+pub data Hold { center: Cell, height: Int, tilt: Int = 0, rise: Rise = Rise {} }
+
+// How many grains higher than its center the paper is, at its right edge and at its near one.
+pub data Rise { right: Int = 0, near: Int = 0 }
+
+// The paper's height above a cell. Beyond its edges, the slope levels off.
+pub fn Hold.height_over(self, at: Cell) -> Int {
+  spec offset = at.minus(@center)
+
+  // The paper is flat, to within a grain.
+  claim if @center.steps_to(at) <= stencil.radius {
+    ((result - @height) * stencil.radius - @rise.right * offset.x - @rise.near * offset.y).abs()
+      < stencil.radius
+  }
+
+  across = (at.x - @center.x).clamp(-stencil.radius, stencil.radius)
+  down = (at.y - @center.y).clamp(-stencil.radius, stencil.radius)
+  @height + (@rise.right * across + @rise.near * down) / stencil.radius
+}
 
 // Which way a falling grain happens to drift, in thousandths of the farthest that it might.
 pub data Drift { x: Thousandths = 0, y: Thousandths = 0 }
@@ -135,7 +153,7 @@ pub proof fn higher_spreads_more(low: Int, high: Int) {
   claim if 88 <= low and low + grid.grains_per_cell <= high { spread(low) < spread(high) }
 }
 
-spec fn Kitchen.gap_above(self, at: Cell) -> Int { @hold.height - @cake.height_at(at) }
+spec fn Kitchen.gap_above(self, at: Cell) -> Int { @hold.height_over(at) - @cake.height_at(at) }
 
 // Where a grain comes down if it passes the stencil's height above this cell.
 pub fn Kitchen.landing(self, above: Cell, drift: Drift) -> Cell {
@@ -148,7 +166,7 @@ pub fn Kitchen.landing(self, above: Cell, drift: Drift) -> Cell {
   // No grain strays past that limit.
   claim above.steps_to(result) * 16 <= limit + 8
 
-  reach = spread(@hold.height - @cake.height_at(above))
+  reach = spread(@hold.height_over(above) - @cake.height_at(above))
   above.plus(cell(nearest_cell(drift.x * reach), nearest_cell(drift.y * reach)))
 }
 
