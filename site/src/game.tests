@@ -144,6 +144,29 @@ test "powder that's sifted onto the paper while a new cake is on its way stays t
   expect room.stencil.load.tally.of(:sugar) == load and room.in_sieve.of(:sugar) == supply - load
 }
 
+test "no powder gathers on a sheet that has faded away to be changed" {
+  var game = Game(1)
+  game.point_at(vec3(176, 24, 4))
+  game.handle(:run(:new_stencil(:wreath)))
+  while game.world.paper_away.amount == 0 { game.step() }
+  game.handle(:press)
+  game.run_for(120)
+  expect game.world.room.stencil.load.tally.total() > 0 and game.world.paper_away.amount == 0
+}
+
+test "a cake that's still in the air is dusted once it's down, and just as thickly" {
+  var game = Game(1), undisturbed = Game(1)
+  game.handle(:run(:new_cake))
+  while game.world.cake_away.amount < 0.95 { game.step() }
+  game.handle(:run(:dust_all_over))
+  while game.world.cake_away.amount > 0.05 { game.step() }
+  expect game.world.room.on_cake.tally.total() == 0
+
+  game.run_for(600)
+  undisturbed.run_errand(:dust_all_over)
+  expect game.world.room.in_sieve == undisturbed.world.room.in_sieve
+}
+
 fn grains_in(heaps: Piles) -> Int { heaps.grains.sum(pile => pile.size) }
 
 test "whatever the visitor does in the middle of whatever the baker does, every grain can be found" {
