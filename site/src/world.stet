@@ -50,6 +50,9 @@ pub fn World.step(edit self) {
   // The rules see the paper where the hand has it.
   claim @room.hold == @hand.pose.hold()
 
+  // Powder can't land on a thing that isn't there, whoever is shaking the sieve.
+  claim if @paper_away.amount > 0 or @cake_away.amount > 0 { @room.in_sieve == old @room.in_sieve }
+
   @steps += 1
   @paper_away.step()
   @cake_away.step()
