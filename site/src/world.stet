@@ -58,6 +58,7 @@ pub fn World.step(edit self) {
   @cake_away.step()
   @specks.step()
   @move_paper()
+  if @paper_away.amount > 0 or @cake_away.amount > 0 { @sieves.is_shaking = false }
   @sieves.move(@hand.pose, @steps)
   @sieves.sift(edit @room, edit @dice, edit @specks, @hand.pose)
   @slide()

@@ -25,6 +25,9 @@ pub fn Baker.step(edit self, edit world: World) {
   if @chores.is_empty() and @is_on_duty { @chores = @next_cake(edit world) }
   if @chores.is_empty() { return }
 
+  // If a change of cake was called off, the next chore waits for the cake to come back down.
+  if @steps == 0 and world.cake_away.amount > 0 { return }
+
   if @chores[0].work(edit world, @steps) {
     _ = @chores.remove(0)
     @steps = 0

@@ -77,6 +77,7 @@ pub fn Sieves.is_sifting(self) -> Bool {
 
 pub fn Sieves.sift(self, edit room: Kitchen, edit dice: Dice, edit specks: Specks, paper: Pose) {
   claim room.keeps_gripped_load(old room)
+  claim if not @is_shaking { identical(room, old room) }
 
   if not @is_sifting() { return }
   mesh = @places[Int(@chosen)]
