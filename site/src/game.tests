@@ -105,6 +105,37 @@ test "the knife cuts where it's dragged, even on tilted paper, and the cut is re
   expect paper.is_solid(cell(60, 5)) and paper.is_solid(cell(34, 0)) and paper.is_solid(cell(82, 0))
 }
 
+// Blank paper lies on the board, and the knife is in hand.
+fn ready_to_cut() -> Game {
+  var game = Game(1)
+  game.run_errand(:new_stencil(:blank))
+  game.run_for(60)
+  game
+}
+
+fn Game.point_on_board(edit self, at: Vec2) { @point_at(Vec3.of(board_center + at, 4)) }
+
+test "a cut goes all the way to where the knife is let go, even within the same frame" {
+  var game = ready_to_cut()
+  game.point_on_board(vec2(40, 0))
+  game.handle(:press)
+  game.step()
+  game.point_on_board(vec2(80, 0))
+  game.handle(:release)
+  game.step()
+  expect not game.world.room.stencil.is_solid(cell(78, 0))
+}
+
+test "a stencil that's flicked to the board goes there" {
+  var game = loaded()
+  for request in [Request.choose(:hand), :press] { game.handle(request) }
+  game.step()
+  game.point_at(vec3(176, 24, 61))
+  game.handle(:release)
+  game.run_for(600)
+  expect game.world.room.hold.center == cell(176, 24)
+}
+
 test "the tilt that's asked for is the one that the rules see" {
   var game = loaded()
   load = game.world.room.stencil.load.tally.total()
