@@ -1,6 +1,6 @@
 import shading { Vec3, vec3 }
 import ./motion/dice { Dice }
-import ./motion/places { board_center }
+import ./motion/places { board_center, cell_of, point_of }
 import ./rules/grid { cell }
 import ./rules/kitchen { Hold, supply }
 import ./rules/piles { Piles }
@@ -134,6 +134,38 @@ test "a stencil that's flicked to the board goes there" {
   game.handle(:release)
   game.run_for(600)
   expect game.world.room.hold.center == cell(176, 24)
+}
+
+test "a cut follows the whole of the pointer's path, however its moves fall among the steps" {
+  var game = ready_to_cut(), luck = Dice(u32(each(1..=12)))
+  path = List.filled_by(5, _ => luck.scatter() * 120)
+  for index, at in path {
+    game.point_on_board(at)
+    if index == 0 { game.handle(:press) }
+    game.run_for(luck.below(2))
+  }
+
+  game.handle(:release)
+  for index in 1..path.size {
+    for part in 0..=20 {
+      at = path[index - 1].mix(path[index], F32(part) / 20)
+      expect not game.world.room.stencil.is_solid(cell_of(at))
+    }
+  }
+}
+
+test "a stencil rests where it's let go, however the pointer's moves fall among the steps" {
+  var game = loaded(), luck = Dice(u32(each(1..=8)))
+  for request in [Request.choose(:hand), :press] { game.handle(request) }
+  end = cell(-168 + 15 + luck.below(30), 24 - luck.below(30))
+  for at in [point_of(end) + luck.scatter() * 60, point_of(end)] {
+    game.point_at(Vec3.of(at, 61))
+    game.run_for(luck.below(2))
+  }
+
+  game.handle(:release)
+  game.run_for(120)
+  expect game.world.room.hold.center == end
 }
 
 test "the tilt that's asked for is the one that the rules see" {
