@@ -42,7 +42,7 @@ pub fn Game.step(edit self) {
 
 pub fn Game.handle(edit self, request: Request) {
   match request {
-    :point(place) => @visitor.pointer = place.map(uv => @view.from_canvas(uv))
+    :point(place) => @visitor.point(edit @world, @view, place.map(uv => @view.from_canvas(uv)))
     :press => @visitor.press(edit @world, edit @baker, @view)
     :release => @visitor.release(edit @world, edit @baker)
     :choose(tool) => @visitor.tool = tool

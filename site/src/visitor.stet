@@ -21,6 +21,7 @@ const shortest_shake = 16
 // A moving knife cuts a narrow slit, and one that's held still opens a round hole.
 const slit_radius: F32 = 2
 const largest_hole: F32 = 13
+const widening_each_step: F32 = 0.1
 
 // Paper that's held by its very edge sags by this many degrees.
 const sag: F32 = 3
@@ -37,14 +38,26 @@ type Grasp = nothing | shaking | cutting(Nick) | carrying(seen: Vec2, at: Vec2)
 // After a tap, the sieve goes on shaking over `tapped` for `shakes_left` more steps.
 pub type Visitor {
   pub tool: Tool = :sieve(:sugar),
-  pub pointer: Vec2? = none,
   pub raise: F32 = 0,
+  pointer: Vec2? = none,
   grasp: Grasp = :nothing,
   tapped: Vec2 = Vec2.zero(),
   shakes_left: Int = 0,
 }
 
 pub fn Visitor.new() -> Visitor { Visitor {} }
+
+// What's held follows at once, since it may be let go before the next step.
+pub fn Visitor.point(edit self, edit world: World, view: View, place: Vec2?) {
+  @pointer = place
+  seen = place else return
+  match @grasp {
+    :cutting(_) => @cut_to(edit world, plane_under(world.hand.pose, view, seen))
+    :carrying(grabbed, at) =>
+      world.hand.goal.at = within_reach(at + view.unproject(seen - grabbed, 0))
+    :shaking | :nothing => {}
+  }
+}
 
 pub fn Visitor.press(edit self, edit world: World, edit baker: Baker, view: View) {
   seen = @pointer else return
@@ -112,9 +125,9 @@ pub fn Visitor.step(edit self, edit world: World, baker: Baker, view: View) {
   }
 
   match @grasp {
-    :cutting(_) => @cut_to(edit world, plane_under(world.hand.pose, view, seen))
-    :carrying(grabbed, at) =>
-      world.hand.goal.at = within_reach(at + view.unproject(seen - grabbed, 0))
+    :cutting(_) =>
+      @cut_to(edit world, plane_under(world.hand.pose, view, seen), widening: widening_each_step)
+    :carrying(_, _) => {}
     else => world.knife = if @tool == :knife {
       paper_under(world.hand.pose, view, seen)
     } else {
@@ -138,10 +151,10 @@ fn Visitor.hold_sieve(edit self, edit world: World, view: View) {
   }
 }
 
-fn Visitor.cut_to(edit self, edit world: World, at: Vec2) {
+fn Visitor.cut_to(edit self, edit world: World, at: Vec2, widening: F32 = 0) {
   :cutting(from) = @grasp else return
   moved = (at - from.at).length()
-  radius = mix(min(from.radius + 0.1, largest_hole), slit_radius, min(moved * 0.1, 1))
+  radius = mix(min(from.radius + widening, largest_hole), slit_radius, min(moved * 0.1, 1))
   to = Nick { at, radius }
   world.cut(Stroke { from, to, repeats: world.folds })
   @grasp = :cutting(to)
