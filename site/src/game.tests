@@ -59,6 +59,14 @@ test "a tap takes over from the baker, and drops a puff of powder under the poin
   expect not game.world.room.pile(cell(-220, 70)).is_empty()
 }
 
+test "touching the cake with the knife takes over from the baker" {
+  var game = Game(1)
+  game.handle(:choose(:knife))
+  game.point_at(vec3(-168, 24, 46))
+  game.handle(:press)
+  expect not game.baker.is_on_duty
+}
+
 test "pressing a sieve on the table picks it up, and spills nothing" {
   var game = Game(1)
   game.point_at(vec3(210, -180, 10))
