@@ -67,6 +67,16 @@ test "touching the cake with the knife takes over from the baker" {
   expect not game.baker.is_on_duty
 }
 
+test "a touch anywhere on the cake takes over, with any tool, wherever the paper is" {
+  (tool, seconds) = (each(Tool.knife, :hand, :sieve(:cocoa)), each(0, 1, 2, 3))
+  var game = Game(1), luck = Dice(u32(seconds))
+  game.handle(:choose(tool))
+  game.run_for(seconds * 60)
+  game.point_at(Vec3.of(vec2(-168, 24) + luck.scatter() * 128, 46))
+  game.handle(:press)
+  expect not game.baker.is_on_duty and not game.baker.is_busy()
+}
+
 test "pressing a sieve on the table picks it up, and spills nothing" {
   var game = Game(1)
   game.point_at(vec3(210, -180, 10))
