@@ -66,8 +66,9 @@ pub fn Visitor.press(edit self, edit world: World, edit baker: Baker, view: View
     return
   }
 
+  if baker.is_on_duty { baker.ask(edit world, []) }
   if @tool is :sieve(_) {
-    if baker.is_on_duty or baker.is_sifting() { baker.ask(edit world, []) }
+    if baker.is_sifting() { baker.ask(edit world, []) }
     (@grasp, @tapped, @shakes_left) = (:shaking, place_under(world, view, seen), shortest_shake)
     return
   }
