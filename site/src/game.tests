@@ -85,6 +85,16 @@ test "pressing a sieve on the table picks it up, and spills nothing" {
   expect game.visitor.tool == :sieve(:cocoa) and game.world.room.in_sieve.total() == 4 * supply
 }
 
+test "the knife cuts the far edge of tilted paper, and doesn't pick up the sieve behind it" {
+  var game = ready_to_cut()
+  game.handle(:hold_at_tilt(20))
+  game.run_for(120)
+  far_edge = board_center + vec2(-43, -120)
+  game.point_at(Vec3.of(far_edge, game.world.hand.pose.height_over(far_edge)))
+  game.handle(:press)
+  expect game.visitor.tool == :knife and not game.world.room.stencil.is_solid(cell(-43, -120))
+}
+
 test "a slow drag is crisp and a snatch is a landslide, and either way the paper is tipped out" {
   is_slow = each(true, false)
   var game = loaded()
