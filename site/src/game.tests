@@ -95,6 +95,25 @@ test "the knife cuts the far edge of tilted paper, and doesn't pick up the sieve
   expect game.visitor.tool == :knife and not game.world.room.stencil.is_solid(cell(-43, -120))
 }
 
+test "a press on any part of the paper keeps the tool that's in hand, however the paper is held" {
+  var game = Game(1), luck = Dice(1)
+  game.view = View(each(vec2(1600, 900), vec2(400, 800)))
+  game.handle(:choose(:hand))
+  for _ in 0..40 {
+    game.handle(:hold_at_height(luck.below(51)))
+    game.handle(:hold_at_tilt(luck.below(27)))
+    game.world.hand.goal.at = vec2(luck.between(-210, 210), luck.between(-70, 70))
+    game.run_for(30)
+    paper = game.world.hand.pose
+    for _ in 0..50 {
+      at = paper.at + luck.scatter().normalize_or_zero() * luck.between(0, 140)
+      game.point_at(Vec3.of(at, paper.height_over(at)))
+      for request in [Request.press, :release] { game.handle(request) }
+      expect game.visitor.tool == :hand
+    }
+  }
+}
+
 test "a slow drag is crisp and a snatch is a landslide, and either way the paper is tipped out" {
   is_slow = each(true, false)
   var game = loaded()
