@@ -61,7 +61,7 @@ pub fn Visitor.point(edit self, edit world: World, view: View, place: Vec2?) {
 
 pub fn Visitor.press(edit self, edit world: World, edit baker: Baker, view: View) {
   seen = @pointer else return
-  if sieve_under(view, seen) is some(powder) {
+  if sieve_under(world, view, seen) is some(powder) {
     @tool = :sieve(powder)
     return
   }
@@ -145,7 +145,7 @@ fn Visitor.hold_sieve(edit self, edit world: World, view: View) {
 
   world.sieves.chosen = powder
   world.sieves.is_shaking = @grasp == :shaking or @shakes_left > 0
-  if @pointer is some(seen) and (@grasp == :shaking or sieve_under(view, seen) is none) {
+  if @pointer is some(seen) and (@grasp == :shaking or sieve_under(world, view, seen) is none) {
     world.sieves.aim = place_under(world, view, seen)
   } else if @shakes_left > 0 {
     world.sieves.aim = @tapped
@@ -161,8 +161,9 @@ fn Visitor.cut_to(edit self, edit world: World, at: Vec2, widening: F32 = 0) {
   @grasp = :cutting(to)
 }
 
-// The sieve whose resting place is drawn at this point.
-fn sieve_under(view: View, seen: Vec2) -> Powder? {
+// The sieve whose resting place is drawn at this point, unless the paper hides it.
+fn sieve_under(world: World, view: View, seen: Vec2) -> Powder? {
+  if paper_under(world.hand.pose, view, seen) is not none { return none }
   Powder.all.first_where(
     powder => (view.unproject(seen, 10) - sieves.resting_place(powder).xy()).length()
       < sieves.radius + 6
