@@ -328,3 +328,14 @@ test "a heap at any edge of the table is drawn there, and nowhere else" {
     for k in 1..places.size { expect is_about(after[k], before[k]) }
   }
 }
+
+test "a key that's held down does its job once" {
+  set_time_limit(120s)
+  tab = open_kitchen()
+  tab.key_down("b")
+  wait(200ms)
+  expect tab.is_visible("Watch the baker")
+  tab.key_repeat("b")
+  wait(200ms)
+  expect tab.is_visible("Watch the baker")
+}
