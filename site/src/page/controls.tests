@@ -339,3 +339,21 @@ test "a key that's held down does its job once" {
   wait(200ms)
   expect tab.is_visible("Watch the baker")
 }
+
+test "no shortcut does anything when its key repeats" {
+  set_time_limit(240s)
+  tab = open_kitchen()
+  for index, command in commands {
+    tab.key_down(command.keys)
+
+    // Undo whatever the key did. The slider calls off an errand.
+    tab.type("Height", "{index + 1}")
+    tab.click(if command.keys == "1" { "Cocoa" } else { "Sugar" })
+    wait(200ms)
+    before = status(tab)
+    tab.key_repeat(command.keys)
+    wait(200ms)
+    expect before.starts_with("Press and move") and status(tab) == before
+    tab.key_up(command.keys)
+  }
+}
