@@ -20,7 +20,7 @@ view Page() {
 
   <main
     class="dark"
-    on.keydown={if @keys.press(event, commands) is some(request) { send(request) }}
+    on.keydown={if @keys.press(event, commands) is some(request) and not event.repeat { send(request) }}
   >
     <Heading/>
     <Picture/>
