@@ -215,6 +215,17 @@ test "a stencil rests where it's let go, however the pointer's moves fall among 
   expect game.world.room.hold.center == end
 }
 
+test "the knife is put down when a key sends the baker to lay the stencil" {
+  var game = ready_to_cut()
+  game.point_on_board(vec2(40, 0))
+  game.step()
+  expect game.world.knife is not none
+
+  game.handle(:run(:lift_or_lay))
+  game.run_for(30)
+  expect game.world.knife is none
+}
+
 test "the tilt that's asked for is the one that the rules see" {
   var game = loaded()
   load = game.world.room.stencil.load.tally.total()
