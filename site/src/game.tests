@@ -226,6 +226,29 @@ test "the knife is put down when a key sends the baker to lay the stencil" {
   expect game.world.knife is none
 }
 
+test "whatever the baker is asked to do, the knife is out only while the baker cuts" {
+  var game = ready_to_cut()
+  game.point_on_board(vec2(40, 0))
+  if each(true, false) { game.handle(:press) }
+  game.step()
+  game.handle(
+    each(
+      Request.toggle_baker,
+      :run(:dust_all_over),
+      :run(:lift_or_lay),
+      :run(:new_stencil(:hearts)),
+      :run(:sweep),
+      :run(:new_cake),
+    )
+  )
+
+  for _ in 0..60 {
+    game.step()
+    doing = game.baker.doing(game.world) else break
+    expect game.world.knife is none or doing.starts_with("Cutting")
+  }
+}
+
 test "the tilt that's asked for is the one that the rules see" {
   var game = loaded()
   load = game.world.room.stencil.load.tally.total()
