@@ -59,9 +59,9 @@ fn Baker.decorate(edit self, edit world: World, flavor: Flavor, folds: Int) -> L
 
 // Drops whatever is in hand, goes off duty, and does these instead.
 pub fn Baker.ask(edit self, edit world: World, take errands: List<Chore>) {
+  world.put_knife_down()
   if @is_busy() {
     world.sieves.put_down()
-    world.put_knife_down()
     world.hand.goal.lean = Vec2.zero()
     (world.paper_away.is_wanted, world.cake_away.is_wanted) = (false, false)
   }
@@ -79,6 +79,5 @@ pub fn Baker.resume(edit self, edit world: World) {
 
   @ask(edit world, plan)
   world.sieves.put_down()
-  world.put_knife_down()
   @is_on_duty = true
 }
