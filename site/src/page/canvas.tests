@@ -1,7 +1,7 @@
 // These use the picture with a keyboard alone.
 import shading { Vec3, vec3 }
 import test_tabs { BrowserTab, becomes_true, css, wait }
-import ../looking { is_paper, is_wood, look, open_kitchen, pixel_of }
+import ../looking { is_chocolate, is_green, is_paper, is_wood, look, open_kitchen, pixel_of }
 
 with test_tabs
 
@@ -46,4 +46,39 @@ test "the knife that K takes can cut a hole" {
   tab.key_up("space")
   wait(100ms)
   expect look(tab, [whole]).all(is_wood)
+}
+
+test "the keys sift where the ring is, until Space is let go or the focus leaves" {
+  set_time_limit(240s)
+  tab = open_kitchen()
+  for key in ["b", "4", "tab"] { tab.press(key) }
+  steer_to(tab, vec3(-200, 60, 46))
+  tab.key_down("space")
+  wait(1s)
+  if each(true, false) { tab.key_up("space") } else { tab.press("tab") }
+  wait(500ms)
+  counts = tab.texts(css(".ledger dd"))
+  wait(500ms)
+  expect tab.texts(css(".ledger dd"))[0] == counts[0]
+
+  tab.press("h")
+  wait(1s)
+  [dusted, bare] = look(tab, [vec3(-200, 60, 46), vec3(-130, 0, 46)]) else never
+  expect is_green(dusted) and is_chocolate(bare)
+}
+
+test "the keys carry the stencil, and put it down where the ring is" {
+  set_time_limit(240s)
+  tab = open_kitchen()
+  for key in ["b", "h", "tab"] { tab.press(key) }
+  steer_to(tab, vec3(176, 24, 4))
+  tab.key_down("space")
+  steer_to(tab, vec3(-168 + 50, 24, 4))
+  tab.key_up("space")
+  expect becomes_true(3s, () => tab.is_visible("Lift off"))
+
+  // The paper is 50 off center, so it overhangs on the right and bares the cake on the left.
+  wait(2s)
+  [rim, bared] = look(tab, [vec3(-168 + 50 + 140, 24, 61), vec3(-168 - 102, 24, 46)]) else never
+  expect is_paper(rim) and is_chocolate(bared)
 }
