@@ -8,7 +8,10 @@ html, body { height: 100%; margin: 0; overflow: hidden; background: #14242b; }
 
 main { position: fixed; inset: 0; display: grid; grid-template: minmax(0, 1fr) auto / minmax(0, 1fr); background: #14242b; }
 
-canvas { grid-area: 1 / 1; width: 100%; height: 100%; touch-action: none; cursor: crosshair; }
+.picture { grid-area: 1 / 1; position: relative; overflow: hidden; }
+.ring { position: absolute; width: 1.1rem; height: 1.1rem; translate: -50% -50%; border: 2px solid #fff; border-radius: 50%; box-shadow: 0 0 0 1.5px #0b1a20, inset 0 0 0 1.5px #0b1a20; pointer-events: none; }
+
+canvas { position: absolute; width: 100%; height: 100%; outline-offset: -2px; touch-action: none; cursor: crosshair; }
 canvas.holding-paper { cursor: grab; }
 canvas.holding-paper:active { cursor: grabbing; }
 
@@ -60,7 +63,7 @@ main > .alert { position: fixed; top: 45%; left: 50%; translate: -50%; }
 /* A tall window has no free corner, so the heading gets a row of its own. */
 @media (orientation: portrait) {
   main { grid-template-rows: auto minmax(0, 1fr) auto; }
-  canvas { grid-area: 2 / 1; }
+  .picture { grid-area: 2 / 1; }
   .heading { width: 100%; max-width: none; padding: 0.5rem 0.8rem; }
   .heading p { height: 1.5em; margin: 0 0 0.2em; overflow: hidden; }
   .ledger { justify-content: space-between; }

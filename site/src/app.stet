@@ -46,6 +46,9 @@ view Help(on.close) {
       </li>
       <li>"Do it again in another color. Whatever lands on the fruit will slowly melt away."</li>
     </ol>
+    <p>
+      "With a keyboard, Tab to the picture. The arrows point, Shift hurries them, and Space presses."
+    </p>
     <shortcuts.Sheet commands={commands}/>
     <footer><button class="primary" on.click={on.close()}>"Close"</button></footer>
   </dialog.Dialog>

@@ -82,3 +82,21 @@ test "the keys carry the stencil, and put it down where the ring is" {
   [rim, bared] = look(tab, [vec3(-168 + 50 + 140, 24, 61), vec3(-168 - 102, 24, 46)]) else never
   expect is_paper(rim) and is_chocolate(bared)
 }
+
+test "a click doesn't take the sieve from someone who's holding Space" {
+  set_time_limit(240s)
+  tab = open_kitchen()
+  for key in ["b", "tab"] { tab.press(key) }
+  steer_to(tab, vec3(-168, 24, 46))
+  wait(500ms)
+  tab.key_down("space")
+  (x, y) = pixel_of(tab, vec3(176, 24, 4))
+  tab.point_at(css("canvas"), x, y)
+  tab.pointer_down()
+  tab.pointer_up()
+  wait(500ms)
+  counts = tab.texts(css(".ledger dd"))
+  wait(500ms)
+  [_, on_paper, on_cake, on_table, _] = tab.texts(css(".ledger dd")) else never
+  expect on_cake != counts[2] and on_paper == "0" and on_table == "0"
+}
