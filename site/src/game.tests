@@ -4,6 +4,7 @@ import ./motion/places { board_center, cell_of, point_of }
 import ./rules/grid { cell }
 import ./rules/kitchen { Hold, supply }
 import ./rules/piles { Piles }
+import ./rules/powder { Powder }
 
 fn Game.run_for(edit self, steps: Int) {
   for _ in 0..steps { @step() }
@@ -14,13 +15,18 @@ fn Game.point_at(edit self, place: Vec3) {
   @handle(:point((@view.project(place) - camera.top_left) / camera.size))
 }
 
-fn Game.run_errand(edit self, errand: Errand) {
-  @handle(:run(errand))
-  for _ in 0..1500 {
+// Each errand has 25 seconds.
+fn Game.finish(edit self, errands: Int = 1) {
+  for _ in 0..1500 * errands {
     if @baker.is_busy() { @step() }
   }
 
   expect not @baker.is_busy()
+}
+
+fn Game.run_errand(edit self, errand: Errand) {
+  @handle(:run(errand))
+  @finish()
 }
 
 // The doily is on the cake, with a spot of sugar at its center.
@@ -347,4 +353,50 @@ test "whatever the visitor does in the middle of whatever the baker does, every 
   // Nothing has been left stuck, either.
   game.run_errand(:new_cake)
   expect game.world.room.in_sieve.total() == 4 * supply
+}
+
+// ## Errands
+
+// The baker has stopped, the first cake is bare, and the doily is on the board.
+fn stopped() -> Game {
+  var game = Game(1)
+  game.handle(:toggle_baker)
+  game
+}
+
+test "a dusting that's asked for while the doily is being laid waits for it, and so does a lift" {
+  set_time_limit(120s)
+  var game = stopped()
+  for errand in [Errand.lift_or_lay, :dust_all_over, :lift_or_lay] {
+    game.handle(:run(errand))
+    game.run_for(20)
+  }
+
+  game.finish(errands: 3)
+  room = game.world.room
+  expect 90_000 <= room.on_cake.tally.total() <= 110_000
+  expect game.world.take_verdict() == some(:crisp)
+  expect room.hold.center == cell(176, 24) and room.stencil.load.tally.total() == 0
+}
+
+test "dustings that wait use the powders that were chosen for them, in order" {
+  set_time_limit(120s)
+  var game = stopped()
+  for request in [
+    Request.run(:lift_or_lay),
+    :run(:dust_all_over),
+    :choose(:sieve(:cocoa)),
+    :run(:dust_all_over),
+    :choose(:sieve(:matcha)),
+  ] {
+    game.handle(request)
+    game.run_for(10)
+  }
+
+  while game.baker.is_busy() and game.world.room.in_sieve.of(:cocoa) == supply { game.step() }
+  expect supply - game.world.room.in_sieve.of(:sugar) == 424_800
+
+  game.finish()
+  sifted = Powder.all.map(powder => supply - game.world.room.in_sieve.of(powder))
+  expect sifted == [424_800, 0, 424_800, 0]
 }
