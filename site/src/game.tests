@@ -1,6 +1,7 @@
 import shading { Vec3, vec3 }
 import ./motion/dice { Dice }
 import ./motion/places { board_center, cell_of, point_of }
+import ./page/readout { Readout }
 import ./rules/grid { cell }
 import ./rules/kitchen { Hold, supply }
 import ./rules/piles { Piles }
@@ -399,4 +400,41 @@ test "dustings that wait use the powders that were chosen for them, in order" {
   game.finish()
   sifted = Powder.all.map(powder => supply - game.world.room.in_sieve.of(powder))
   expect sifted == [424_800, 0, 424_800, 0]
+}
+
+fn any_tool(edit luck: Dice) -> Tool {
+  luck.pick(Powder.all.map(powder => Tool.sieve(powder)) + [:knife, :hand])
+}
+
+fn any_errand(edit luck: Dice) -> Errand {
+  luck.pick([
+    Errand.dust_all_over,
+    :dust_all_over,
+    :lift_or_lay,
+    :lift_or_lay,
+    :new_stencil(:blank),
+    :new_stencil(luck.pick(Pattern.all)),
+    :sweep,
+    :new_cake,
+  ])
+}
+
+test "errands that are asked for in a rush leave each grain where a patient visitor's would" {
+  set_time_limit(5m)
+  var hasty = stopped(), patient = stopped(), luck = Dice(u32(each(1..=6)))
+  errands = 5
+  for _ in 0..errands {
+    (tool, errand) = (any_tool(edit luck), any_errand(edit luck))
+    patient.handle(:choose(tool))
+    patient.run_errand(errand)
+
+    for request in [Request.choose(tool), :run(errand)] { hasty.handle(request) }
+    expect Readout.of(hasty).is_over_cake == patient.world.hand.pose.is_over_cake()
+    hasty.run_for(luck.below(20))
+  }
+
+  hasty.finish(errands: errands)
+  expect Readout.of(hasty) == Readout.of(patient)
+  is_the_same_kitchen = hasty.world.room == patient.world.room
+  expect is_the_same_kitchen
 }
