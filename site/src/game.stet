@@ -1,6 +1,6 @@
 // The world, with the baker and the visitor who share it. The page sends requests here.
 import shading { Vec2, vec2 }
-import ./baking/baker { Baker }
+import ./baking/baker { Baker, Job }
 import ./baking/chores { Chore, careful_tilt, downhill }
 import ./baking/lace { Pattern }
 import ./baking/recipes
@@ -38,6 +38,7 @@ pub fn Game.step(edit self) {
   @baker.step(edit @world)
   @visitor.step(edit @world, @baker, @view)
   @world.step()
+  @begin_next_job()
 }
 
 pub fn Game.handle(edit self, request: Request) {
@@ -45,44 +46,60 @@ pub fn Game.handle(edit self, request: Request) {
     :point(place) => @visitor.point(edit @world, @view, place.map(uv => @view.from_canvas(uv)))
     :press => @visitor.press(edit @world, edit @baker, @view)
     :release => @visitor.release(edit @world, edit @baker)
-    :choose(tool) => @visitor.tool = tool
+    :choose(tool) => @visitor.choose(tool)
     :hold_at_height(raise) => {
-      @ask([])
+      @call_off()
       (@visitor.raise, @world.hand.goal.raise) = (F32(raise), F32(raise))
     }
     :hold_at_tilt(tilt) => {
-      @ask([])
+      @call_off()
       @world.hand.goal.lean = downhill * F32(tilt)
     }
-    :run(errand) => @ask(@chores_for(errand))
+    :run(errand) => @run(errand)
     :toggle_baker => {
       was_on_duty = @baker.is_on_duty
-      @ask([])
+      @call_off()
       if not was_on_duty { @baker.resume(edit @world) }
     }
   }
 }
 
-fn Game.ask(edit self, take errands: List<Chore>) {
+fn Game.call_off(edit self) {
   @visitor.let_go(edit @world, edit @baker)
-  @baker.ask(edit @world, errands)
+  @baker.ask(edit @world, [])
 }
 
-fn Game.chores_for(edit self, errand: Errand) -> List<Chore> {
+fn Game.run(edit self, errand: Errand) {
+  @visitor.let_go(edit @world, edit @baker)
+  if errand == :new_stencil(:blank) { @visitor.choose(:knife) }
+  @baker.add_job(edit @world, @job_for(errand))
+  @begin_next_job()
+}
+
+fn Game.job_for(self, errand: Errand) -> Job {
+  match errand {
+    :dust_all_over => :dust(@visitor.powder)
+    :lift_or_lay => if @baker.leaves_paper_on_cake(@world) { :lift_off } else { :lay_on }
+    :new_stencil(pattern) => :new_stencil(pattern)
+    :sweep => :sweep
+    :new_cake => :new_cake
+  }
+}
+
+fn Game.begin_next_job(edit self) {
+  job = @baker.next_job() else return
+  plan = @chores_for(job)
+  @baker.begin_next_job(edit @world, plan)
+}
+
+fn Game.chores_for(edit self, job: Job) -> List<Chore> {
   take_off = recipes.take_off(careful_tilt)
   lay: List<Chore> = [:lay(@visitor.raise)]
-  match errand {
-    :dust_all_over => [
-      :sift(
-        if @visitor.tool is :sieve(powder) { powder } else { @world.sieves.chosen },
-        recipes.whole,
-      ),
-    ]
-    :lift_or_lay => if @world.hand.pose.is_over_cake() { take_off } else { lay }
-    :new_stencil(:blank) => {
-      @visitor.tool = :knife
-      take_off + [:fetch_paper]
-    }
+  match job {
+    :dust(powder) => [:sift(powder, recipes.whole)]
+    :lay_on => lay
+    :lift_off => take_off
+    :new_stencil(:blank) => take_off + [:fetch_paper]
     :new_stencil(pattern) =>
       take_off + recipes.new_stencil(pattern, @world.folds, edit @world.dice) + lay
     :sweep => [:sweep]

@@ -309,6 +309,9 @@ test "a cake that's still in the air is dusted once it's down, and just as thick
   var game = Game(1), undisturbed = Game(1)
   game.handle(:run(:new_cake))
   while game.world.cake_away.amount < 0.95 { game.step() }
+
+  // Starting and stopping the baker calls the new cake off.
+  for _ in 0..each(0, 2) { game.handle(:toggle_baker) }
   game.handle(:run(:dust_all_over))
   while game.world.cake_away.amount > 0.05 { game.step() }
   expect game.world.room.on_cake.tally.total() == 0
@@ -352,7 +355,8 @@ test "whatever the visitor does in the middle of whatever the baker does, every 
   expect found > 0 and found + room.in_sieve.total() + room.dissolved.total() == 4 * supply
 
   // Nothing has been left stuck, either.
-  game.run_errand(:new_cake)
+  game.handle(:run(:new_cake))
+  game.finish(errands: game.baker.waiting.size + 1)
   expect game.world.room.in_sieve.total() == 4 * supply
 }
 
@@ -429,7 +433,7 @@ test "errands that are asked for in a rush leave each grain where a patient visi
     patient.run_errand(errand)
 
     for request in [Request.choose(tool), :run(errand)] { hasty.handle(request) }
-    expect Readout.of(hasty).is_over_cake == patient.world.hand.pose.is_over_cake()
+    expect Readout.of(hasty).will_be_on_cake == patient.world.hand.pose.is_over_cake()
     hasty.run_for(luck.below(20))
   }
 
@@ -437,4 +441,56 @@ test "errands that are asked for in a rush leave each grain where a patient visi
   expect Readout.of(hasty) == Readout.of(patient)
   is_the_same_kitchen = hasty.world.room == patient.world.room
   expect is_the_same_kitchen
+}
+
+test "a press that calls off a dusting drops the errands behind it" {
+  set_time_limit(120s)
+  var game = stopped()
+  for errand in [Errand.lift_or_lay, :dust_all_over, :new_cake] { game.handle(:run(errand)) }
+  while not game.baker.is_sifting() { game.step() }
+  game.run_for(60)
+  tool = each(Tool.hand, :knife, :sieve(:cocoa))
+  game.point_at(vec3(-168, 24, 61))
+  for request in [Request.choose(tool), :press, :release] { game.handle(request) }
+  expect game.baker.waiting.is_empty()
+
+  sugar = game.world.room.in_sieve.of(:sugar)
+  game.run_for(if tool == :hand { 3600 } else { 600 })
+  expect sugar < supply and game.world.room.in_sieve.of(:sugar) == sugar
+  expect game.world.bake.flavor == :chocolate and game.world.room.on_cake.tally.total() > 0
+}
+
+test "putting the baker on duty drops the errands that are waiting" {
+  var game = stopped()
+  for errand in [Errand.lift_or_lay, :dust_all_over, :new_cake] { game.handle(:run(errand)) }
+  game.handle(:toggle_baker)
+  expect game.baker.is_on_duty and game.baker.waiting.is_empty()
+}
+
+test "a press that calls nothing off leaves the errands waiting" {
+  var game = stopped()
+  for errand in [Errand.lift_or_lay, :dust_all_over, :new_cake] { game.handle(:run(errand)) }
+  game.point_at(vec3(-168, 24, 46))
+  tool = each(Tool.hand, :knife, :sieve(:cocoa))
+  for request in [Request.choose(tool), :press, :release] { game.handle(request) }
+  expect game.baker.is_busy() and game.baker.waiting == [:dust(:sugar), :new_cake]
+}
+
+test "an errand takes over at once from a baker who's on duty" {
+  var game = Game(1)
+  game.run_for(each(0, 70, 200))
+  game.handle(:run(:sweep))
+  expect not game.baker.is_on_duty and game.baker.waiting.is_empty()
+  expect game.baker.doing(game.world) == "Sweeping the table into the sieves"
+}
+
+test "an errand that's asked for with the paper in hand waits for it to be set down" {
+  var game = stopped()
+  game.point_at(vec3(176, 24, 4))
+  for request in [Request.choose(:hand), :press] { game.handle(request) }
+  game.point_at(vec3(-80, 24, 4))
+  game.run_for(60)
+  game.handle(:run(:dust_all_over))
+  while not game.baker.is_sifting() { game.step() }
+  expect game.world.room.hold.center == cell(-168, 24)
 }

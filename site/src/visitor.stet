@@ -34,10 +34,12 @@ const widest_offset: F32 = 70
 // `seen` is where the paper was grabbed, in the picture, and `at` is where the paper was then.
 type Grasp = nothing | shaking | cutting(Nick) | carrying(seen: Vec2, at: Vec2)
 
+// `powder` is the last one that was chosen, even if another tool has been taken since.
 // `pointer` is a point of the picture. `raise` is how high the visitor likes the stencil held.
 // After a tap, the sieve goes on shaking over `tapped` for `shakes_left` more steps.
 pub type Visitor {
-  pub tool: Tool = :sieve(:sugar),
+  pub readonly tool: Tool = :sieve(:sugar),
+  pub readonly powder: Powder = :sugar,
   pub raise: F32 = 0,
   pointer: Vec2? = none,
   grasp: Grasp = :nothing,
@@ -46,6 +48,11 @@ pub type Visitor {
 }
 
 pub fn Visitor.new() -> Visitor { Visitor {} }
+
+pub fn Visitor.choose(edit self, tool: Tool) {
+  @tool = tool
+  if tool is :sieve(powder) { @powder = powder }
+}
 
 // What's held follows at once, since it may be let go before the next step.
 pub fn Visitor.point(edit self, edit world: World, view: View, place: Vec2?) {
@@ -62,7 +69,7 @@ pub fn Visitor.point(edit self, edit world: World, view: View, place: Vec2?) {
 pub fn Visitor.press(edit self, edit world: World, edit baker: Baker, view: View) {
   seen = @pointer else return
   if sieve_under(world, view, seen) is some(powder) {
-    @tool = :sieve(powder)
+    @choose(:sieve(powder))
     return
   }
 
@@ -117,7 +124,7 @@ fn Visitor.set_down(self, edit world: World, edit baker: Baker) {
 
 pub fn Visitor.step(edit self, edit world: World, baker: Baker, view: View) {
   if baker.is_on_duty { return }
-  if not baker.is_sifting() { @hold_sieve(edit world, view) }
+  if baker.is_sifting() { @shakes_left = 0 } else { @hold_sieve(edit world, view) }
   if baker.is_busy() { return }
 
   seen = @pointer else {

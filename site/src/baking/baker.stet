@@ -1,15 +1,21 @@
 // The baker works through a list of chores. On duty, there's always another cake to decorate. Off
-// duty, the baker only runs the visitor's errands.
+// duty, the baker only runs the visitor's errands, one after another.
 import shading { Vec2 }
+import ../rules/powder { Powder }
 import ../world { World }
 import ./bake { Flavor }
 import ./chores { Chore, careful_tilt }
-import ./lace
+import ./lace { Pattern }
 import ./recipes
+
+// An errand, as it was meant when it was asked for. Its chores aren't planned until its turn comes,
+// since they depend on the cake and the height at that time.
+pub type Job = dust(Powder) | lay_on | lift_off | new_stencil(Pattern) | sweep | new_cake
 
 // `steps` is how long the first of the chores has taken so far.
 pub type Baker {
   pub readonly is_on_duty: Bool,
+  pub readonly waiting: List<Job> = [],
   chores: List<Chore>,
   steps: Int = 0,
   cakes_planned: Size = 0,
@@ -38,11 +44,30 @@ pub fn Baker.step(edit self, edit world: World) {
 
 pub fn Baker.is_busy(self) -> Bool { not @chores.is_empty() }
 
+pub fn Baker.is_on_errand(self) -> Bool { @is_busy() and not @is_on_duty }
+
 pub fn Baker.is_sifting(self) -> Bool { @is_busy() and @chores[0] is :sift(_, _) }
 
 // What the baker is doing, if anything.
 pub fn Baker.doing(self, world: World) -> Text? {
   if @chores.is_empty() { none } else { @chores[0].title(world) }
+}
+
+// Where the paper will be once all the errands are done.
+pub fn Baker.leaves_paper_on_cake(self, world: World) -> Bool {
+  for job in reverse @waiting {
+    match job {
+      :lift_off | :new_stencil(:blank) | :new_cake => return false
+      :lay_on | :new_stencil(_) => return true
+      :dust(_) | :sweep => {}
+    }
+  }
+
+  if @is_on_errand() and @chores.last_where(chore => chore.handles_paper()) is some(last) {
+    return last is :lay(_)
+  }
+
+  world.hand.goal.is_over_cake()
 }
 
 fn Baker.next_cake(edit self, edit world: World) -> List<Chore> {
@@ -57,7 +82,22 @@ fn Baker.decorate(edit self, edit world: World, flavor: Flavor, folds: Int) -> L
   recipes.decorate(flavor, folds, @cakes_planned, edit world.dice)
 }
 
-// Drops whatever is in hand, goes off duty, and does these instead.
+// A job waits for the errands before it, but takes over from a baker who's on duty.
+pub fn Baker.add_job(edit self, edit world: World, job: Job) {
+  if @is_on_duty { @ask(edit world, []) }
+  @waiting.push(job)
+}
+
+// The job whose turn has come, if there is one.
+pub fn Baker.next_job(self) -> Job? { if @is_busy() { none } else { @waiting.first() } }
+
+pub fn Baker.begin_next_job(edit self, edit world: World, take plan: List<Chore>) {
+  world.put_knife_down()
+  _ = @waiting.remove(0)
+  @chores = plan
+}
+
+// Drops whatever is in hand and all that's waiting, goes off duty, and does these instead.
 pub fn Baker.ask(edit self, edit world: World, take errands: List<Chore>) {
   world.put_knife_down()
   if @is_busy() {
@@ -66,7 +106,7 @@ pub fn Baker.ask(edit self, edit world: World, take errands: List<Chore>) {
     (world.paper_away.is_wanted, world.cake_away.is_wanted) = (false, false)
   }
 
-  (@is_on_duty, @chores, @steps) = (false, errands, 0)
+  (@is_on_duty, @waiting, @chores, @steps) = (false, [], errands, 0)
 }
 
 // The baker takes up the cake that's there if it's still bare, and otherwise fetches another.

@@ -55,6 +55,13 @@ pub fn Chore.title(self, world: World) -> Text {
   }
 }
 
+pub fn Chore.handles_paper(self) -> Bool {
+  match self {
+    :fetch_paper | :cut(_, _) | :lay(_) | :lift(_) | :carry_off | :tip => true
+    :sift(_, _) | :admire(_) | :sweep | :serve(_, _) => false
+  }
+}
+
 // `step` counts from 0 for each chore. Returns true once the chore is done.
 pub fn Chore.work(self, edit world: World, step: Int) -> Bool {
   seconds = F32(step) * step_seconds

@@ -125,7 +125,7 @@ view Errands() {
       }
     </menus.Menu>
     <button class="ghost tall" on.click={send(:run(:lift_or_lay))}>
-      if session.latest.is_over_cake {
+      if session.latest.will_be_on_cake {
         <Icon name={icons.arrow_up_from_line}/><span>"Lift off"</span>
       } else {
         <Icon name={icons.arrow_down_to_line}/><span>"Lay on"</span>

@@ -357,3 +357,22 @@ test "no shortcut does anything when its key repeats" {
     tab.key_up(command.keys)
   }
 }
+
+test "the status counts the errands that wait, and the button goes by the last of them" {
+  set_time_limit(240s)
+  tab = open_kitchen()
+  for (key, button, waiting) in [
+    ("l", "Lift off", ""),
+    ("d", "Lift off", " 1 more waiting."),
+    ("l", "Lay on", " 2 more waiting."),
+  ] {
+    tab.press(key)
+    wait(200ms)
+    expect tab.is_visible(button) and status(tab) == "Laying the stencil on the cake.{waiting}"
+  }
+
+  expect becomes_true(5s, () => status(tab) == "Sifting sugar. 1 more waiting.")
+  expect becomes_true(15s, () => tab.is_visible("A clean lift! Not a grain slid onto the cake."))
+  wait_for_errand(tab)
+  expect ledger(tab)[1] == 0 and 90_000 <= ledger(tab)[2] <= 110_000 and tab.is_visible("Lay on")
+}

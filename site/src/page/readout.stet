@@ -14,14 +14,15 @@ pub table Whereabouts | title: Str {
   dissolved           | "Dissolved"
 }
 
-// `grains` has a count for each of the Whereabouts. The stencil is tilted by `tilt` just now, and
-// is on its way to `wanted_tilt`.
+// `waiting` counts the errands that haven't begun, and `grains` has a count for each of the
+// Whereabouts. The stencil is tilted by `tilt` just now, and is on its way to `wanted_tilt`.
 pub data Readout {
   status: Text = "Warming the oven",
+  waiting: Int = 0,
   grains: List<Int> = [0, 0, 0, 0, 0],
   tool: Tool = :sieve(:sugar),
   is_baker_on_duty: Bool = true,
-  is_over_cake: Bool = false,
+  will_be_on_cake: Bool = false,
   height: Int = 0,
   tilt: Int = 0,
   wanted_tilt: Int = 0,
@@ -31,10 +32,11 @@ pub fn Readout.of(game: Game) -> Readout {
   (room, holder) = (game.world.room, game.world.hand)
   Readout {
     status: game.baker.doing(game.world) else hint(game.visitor.tool, room),
+    waiting: game.baker.waiting.size,
     grains: ledger(room),
     tool: game.visitor.tool,
     is_baker_on_duty: game.baker.is_on_duty,
-    is_over_cake: holder.pose.is_over_cake(),
+    will_be_on_cake: game.baker.leaves_paper_on_cake(game.world),
     height: round(holder.goal.raise).to_int_clamped(),
     tilt: room.hold.tilt,
     wanted_tilt: holder.goal.tilt(),
