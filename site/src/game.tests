@@ -494,3 +494,19 @@ test "an errand that's asked for with the paper in hand waits for it to be set d
   while not game.baker.is_sifting() { game.step() }
   expect game.world.room.hold.center == cell(-168, 24)
 }
+
+test "moving Height while hearts are being cut leaves them whole, and lays them at that height" {
+  set_time_limit(120s)
+  var game = stopped(), undisturbed = stopped()
+  undisturbed.run_errand(:new_stencil(:hearts))
+  game.handle(:run(:new_stencil(:hearts)))
+  game.run_for(60)
+  game.handle(:hold_at_height(30))
+  game.finish()
+  game.run_for(120)
+
+  is_whole = game.world.room.stencil.margins == undisturbed.world.room.stencil.margins
+  expect is_whole
+  expect game.world.room.hold == Hold { center: cell(-168, 24), height: (61 + 30) * 8 }
+  expect Readout.of(game).height == 30
+}
