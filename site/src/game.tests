@@ -510,3 +510,42 @@ test "moving Height while hearts are being cut leaves them whole, and lays them 
   expect game.world.room.hold == Hold { center: cell(-168, 24), height: (61 + 30) * 8 }
   expect Readout.of(game).height == 30
 }
+
+// This goes by what the status says.
+fn Game.is_handling_paper(self) -> Bool {
+  doing = @baker.doing(@world) else return false
+  not ["Sifting", "Sweeping", "Fetching a fresh"].any(start => doing.starts_with(start))
+}
+
+test "every errand is done whole, however the sliders are moved during it" {
+  set_time_limit(5m)
+  var game = if each(true, false) { loaded() } else { stopped() }
+  errand = each(Errand.dust_all_over, :lift_or_lay, :new_stencil(:wreath), :sweep, :new_cake)
+  var undisturbed = copy game, luck = Dice(1)
+  undisturbed.run_errand(errand)
+
+  game.handle(:run(errand))
+  for _ in 0..1500 {
+    if not game.baker.is_busy() { break }
+    if luck.chance(0.1) {
+      (was, is_handling_paper) = (game.world.hand.goal, game.is_handling_paper())
+      (height, tilt) = (luck.below(51), luck.below(8))
+      for request in [Request.hold_at_height(height), :hold_at_tilt(tilt)] { game.handle(request) }
+      goal = game.world.hand.goal
+      expect game.baker.is_busy() and Readout.of(game).height == height
+      expect if is_handling_paper {
+        goal == was
+      } else {
+        goal.raise == F32(height) and goal.tilt() == tilt
+      }
+    }
+
+    game.step()
+  }
+
+  (room, wanted) = (game.world.room, undisturbed.world.room)
+  is_cut_alike = room.stencil.margins == wanted.stencil.margins
+  expect not game.baker.is_busy() and is_cut_alike and room.hold.center == wanted.hold.center
+  expect room.in_sieve == wanted.in_sieve
+    and game.world.bake.flavor == undisturbed.world.bake.flavor
+}
