@@ -47,14 +47,8 @@ pub fn Game.handle(edit self, request: Request) {
     :press => @visitor.press(edit @world, edit @baker, @view)
     :release => @visitor.release(edit @world, edit @baker)
     :choose(tool) => @visitor.choose(tool)
-    :hold_at_height(raise) => {
-      @call_off()
-      (@visitor.raise, @world.hand.goal.raise) = (F32(raise), F32(raise))
-    }
-    :hold_at_tilt(tilt) => {
-      @call_off()
-      @world.hand.goal.lean = downhill * F32(tilt)
-    }
+    :hold_at_height(raise) => @hold_at_height(F32(raise))
+    :hold_at_tilt(tilt) => @hold_at_tilt(F32(tilt))
     :run(errand) => @run(errand)
     :toggle_baker => {
       was_on_duty = @baker.is_on_duty
@@ -64,6 +58,19 @@ pub fn Game.handle(edit self, request: Request) {
   }
 }
 
+fn Game.hold_at_height(edit self, raise: F32) {
+  if not @baker.is_on_errand() { @call_off() }
+  @visitor.raise = raise
+  @baker.lay_at(raise)
+  if not @baker.has_paper_on_errand() { @world.hand.goal.raise = raise }
+}
+
+fn Game.hold_at_tilt(edit self, tilt: F32) {
+  if not @baker.is_on_errand() { @call_off() }
+  if not @baker.has_paper_on_errand() { @world.hand.goal.lean = downhill * tilt }
+}
+
+// Stops whatever the baker or the pointer is doing.
 fn Game.call_off(edit self) {
   @visitor.let_go(edit @world, edit @baker)
   @baker.ask(edit @world, [])

@@ -107,6 +107,8 @@ test "a press on any part of the paper keeps the tool that's in hand, however th
   game.view = View(each(vec2(1600, 900), vec2(400, 800)))
   game.handle(:choose(:hand))
   for _ in 0..40 {
+    // The baker may still be setting the paper down, and the sliders don't stop that.
+    game.call_off()
     game.handle(:hold_at_height(luck.below(51)))
     game.handle(:hold_at_tilt(luck.below(27)))
     game.world.hand.goal.at = vec2(luck.between(-210, 210), luck.between(-70, 70))
@@ -476,12 +478,18 @@ test "a press that calls nothing off leaves the errands waiting" {
   expect game.baker.is_busy() and game.baker.waiting == [:dust(:sugar), :new_cake]
 }
 
-test "an errand takes over at once from a baker who's on duty" {
+test "an errand or a slider takes over at once from a baker who's on duty" {
   var game = Game(1)
   game.run_for(each(0, 70, 200))
-  game.handle(:run(:sweep))
+  expect Readout.of(game).can_tilt
+  request = each(Request.run(:sweep), :hold_at_height(30), :hold_at_tilt(9))
+  game.handle(request)
   expect not game.baker.is_on_duty and game.baker.waiting.is_empty()
-  expect game.baker.doing(game.world) == "Sweeping the table into the sieves"
+  expect match request {
+    :hold_at_height(_) => not game.baker.is_busy() and game.world.hand.goal.raise == 30
+    :hold_at_tilt(_) => not game.baker.is_busy() and game.world.hand.goal.tilt() == 9
+    else => game.baker.doing(game.world) == "Sweeping the table into the sieves"
+  }
 }
 
 test "an errand that's asked for with the paper in hand waits for it to be set down" {
@@ -531,8 +539,8 @@ test "every errand is done whole, however the sliders are moved during it" {
       (was, is_handling_paper) = (game.world.hand.goal, game.is_handling_paper())
       (height, tilt) = (luck.below(51), luck.below(8))
       for request in [Request.hold_at_height(height), :hold_at_tilt(tilt)] { game.handle(request) }
-      goal = game.world.hand.goal
-      expect game.baker.is_busy() and Readout.of(game).height == height
+      (goal, shown) = (game.world.hand.goal, Readout.of(game))
+      expect game.baker.is_busy() and shown.height == height and shown.can_tilt != is_handling_paper
       expect if is_handling_paper {
         goal == was
       } else {
@@ -548,4 +556,16 @@ test "every errand is done whole, however the sliders are moved during it" {
   expect not game.baker.is_busy() and is_cut_alike and room.hold.center == wanted.hold.center
   expect room.in_sieve == wanted.in_sieve
     and game.world.bake.flavor == undisturbed.world.bake.flavor
+}
+
+test "a height that's set during a lift stays on the slider, and the paper is next laid at it" {
+  var game = loaded()
+  game.handle(:run(:lift_or_lay))
+  game.run_for(30)
+  game.handle(:hold_at_height(30))
+  game.finish()
+  expect game.world.hand.goal.raise == 0 and Readout.of(game).height == 30
+
+  game.run_errand(:lift_or_lay)
+  expect game.world.hand.goal.raise == 30
 }

@@ -46,6 +46,8 @@ pub fn Baker.is_busy(self) -> Bool { not @chores.is_empty() }
 
 pub fn Baker.is_on_errand(self) -> Bool { @is_busy() and not @is_on_duty }
 
+pub fn Baker.has_paper_on_errand(self) -> Bool { @is_on_errand() and @chores[0].handles_paper() }
+
 pub fn Baker.is_sifting(self) -> Bool { @is_busy() and @chores[0] is :sift(_, _) }
 
 // What the baker is doing, if anything.
@@ -95,6 +97,11 @@ pub fn Baker.begin_next_job(edit self, edit world: World, take plan: List<Chore>
   world.put_knife_down()
   _ = @waiting.remove(0)
   @chores = plan
+}
+
+// Changes the height at which the errand in hand will lay the paper.
+pub fn Baker.lay_at(edit self, raise: F32) {
+  @chores = @chores.map(chore => if chore is :lay(_) { :lay(raise) } else { chore })
 }
 
 // Drops whatever is in hand and all that's waiting, goes off duty, and does these instead.

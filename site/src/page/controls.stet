@@ -99,6 +99,7 @@ view TiltSlider() {
       min="0"
       max={steepest_tilt}
       value={session.latest.wanted_tilt}
+      disabled={not session.latest.can_tilt}
       on.input={send(:hold_at_tilt(value))}
     />
     <span class="gauge" aria-hidden="true">

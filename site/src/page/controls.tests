@@ -346,7 +346,8 @@ test "no shortcut does anything when its key repeats" {
   for index, command in commands {
     tab.key_down(command.keys)
 
-    // Undo whatever the key did. The slider calls off an errand.
+    // Undo whatever the key did. The baker calls off an errand, and the slider stops the baker.
+    tab.click(css(".baker"))
     tab.type("Height", "{index + 1}")
     tab.click(if command.keys == "1" { "Cocoa" } else { "Sugar" })
     wait(200ms)
@@ -375,4 +376,34 @@ test "the status counts the errands that wait, and the button goes by the last o
   expect becomes_true(15s, () => tab.is_visible("A clean lift! Not a grain slid onto the cake."))
   wait_for_errand(tab)
   expect ledger(tab)[1] == 0 and 90_000 <= ledger(tab)[2] <= 110_000 and tab.is_visible("Lay on")
+}
+
+test "Tilt is disabled until a new stencil is laid, and Height stays where it's put" {
+  set_time_limit(240s)
+  tab = open_kitchen()
+  tab.click("New stencil")
+  tab.click("Hearts")
+  wait(1s)
+  tab.type("Height", "30")
+  wait(100ms)
+  expect status(tab) == "Cutting a stencil: hearts."
+  for _ in 0..100 {
+    if status(tab).starts_with("Press and") { break }
+    expect tab.is_disabled("Tilt") and tab.value("Height") == "30"
+    wait(200ms)
+  }
+
+  expect tab.is_enabled("Tilt") and tab.value("Height") == "30" and tab.is_visible("Lift off")
+  expect tab.texts(css("#height")) == ["+30 mm"]
+}
+
+test "the keys still work once Tilt has been disabled while it had the focus" {
+  set_time_limit(120s)
+  tab = open_kitchen()
+  tab.press_in("Tilt", "l")
+  wait(200ms)
+  expect tab.is_disabled("Tilt")
+  tab.press("d")
+  wait(200ms)
+  expect status(tab) == "Laying the stencil on the cake. 1 more waiting."
 }

@@ -26,6 +26,7 @@ pub data Readout {
   height: Int = 0,
   tilt: Int = 0,
   wanted_tilt: Int = 0,
+  can_tilt: Bool = true,
 }
 
 pub fn Readout.of(game: Game) -> Readout {
@@ -37,10 +38,18 @@ pub fn Readout.of(game: Game) -> Readout {
     tool: game.visitor.tool,
     is_baker_on_duty: game.baker.is_on_duty,
     will_be_on_cake: game.baker.leaves_paper_on_cake(game.world),
-    height: round(holder.goal.raise).to_int_clamped(),
+    height: round(height_to_show(game)).to_int_clamped(),
     tilt: room.hold.tilt,
     wanted_tilt: holder.goal.tilt(),
+    can_tilt: not game.baker.has_paper_on_errand(),
   }
+}
+
+// While an errand has the paper, or it lies on the board, this is how it will next be laid.
+fn height_to_show(game: Game) -> F32 {
+  goal = game.world.hand.goal
+  is_put_away = goal.raise == 0 and not goal.is_over_cake() and not game.baker.is_on_duty
+  if is_put_away or game.baker.has_paper_on_errand() { game.visitor.raise } else { goal.raise }
 }
 
 fn ledger(room: Kitchen) -> List<Int> {
