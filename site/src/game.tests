@@ -3,7 +3,7 @@ import ./motion/dice { Dice }
 import ./motion/places { board_center, cell_of, point_of }
 import ./page/readout { Readout }
 import ./rules/grid { cell }
-import ./rules/kitchen { Hold, supply }
+import ./rules/kitchen { Hold, supply, table_cells }
 import ./rules/piles { Piles }
 import ./rules/powder { Powder }
 
@@ -568,4 +568,28 @@ test "a height that's set during a lift stays on the slider, and the paper is ne
 
   game.run_errand(:lift_or_lay)
   expect game.world.hand.goal.raise == 30
+}
+
+// ## Presses
+
+// The middle of each cell of the cake or the table that has powder on it.
+fn Game.dusted_places(self) -> List<Vec2> {
+  List
+    .filled_by(table_cells.size(), index => table_cells.cell_at(index))
+    .filter(at => not @world.room.pile(at).is_empty())
+    .map(at => point_of(at))
+}
+
+test "a press with no hover before it drops all its powder near its spot" {
+  var game = stopped()
+  spot = vec2(-168 - 32, 24)
+  game.point_at(Vec3.of(spot, 46))
+  game.handle(:press)
+  game.run_for(each(60, 0))
+  for request in [Request.release, :point(none)] { game.handle(request) }
+  game.run_for(60)
+
+  dusted = game.dusted_places()
+  expect not dusted.is_empty()
+  expect dusted.count(at => (at - spot).length() > 45) == 0
 }
