@@ -593,3 +593,78 @@ test "a press with no hover before it drops all its powder near its spot" {
   expect not dusted.is_empty()
   expect dusted.count(at => (at - spot).length() > 45) == 0
 }
+
+fn any_spot_on_cake(edit luck: Dice) -> Vec2 { vec2(-168, 24) + luck.scatter() * 80 }
+
+// Takes some steps, and expects all that's sifted in them to fall near the spot.
+fn Game.run_sifting_at(edit self, spot: Vec2, steps: Int) {
+  for _ in 0..steps {
+    left = @world.room.in_sieve.total()
+    @step()
+    if @world.room.in_sieve.total() == left { continue }
+
+    // Grains fall up to 35 from the middle of the sieve.
+    expect (@world.sieves.places[Int(@world.sieves.chosen)].xy() - spot).length() < 10
+  }
+}
+
+test "every press sifts at its own spot and nowhere else, wherever the sieves were before" {
+  set_time_limit(120s)
+  var game = stopped(), luck = Dice(u32(each(1..=4)))
+  game.view = View(each(vec2(1600, 900), vec2(400, 800)))
+  for _ in 0..20 {
+    (spot, left) = (any_spot_on_cake(edit luck), game.world.room.in_sieve.total())
+    game.point_at(Vec3.of(spot, 46))
+    game.handle(:press)
+
+    // It's a tap, or else it's held, and another powder may be taken meanwhile.
+    for _ in 0..luck.below(3) {
+      game.run_sifting_at(spot, 12)
+      game.handle(:choose(:sieve(luck.pick(Powder.all))))
+    }
+
+    // A finger leaves, and a mouse moves on. The next press may come before the puff is over.
+    game.handle(:release)
+    game.handle(:point(if luck.chance(0.5) { vec2(luck.roll(), luck.roll()) } else { none }))
+    game.run_sifting_at(spot, 9 + luck.below(20))
+    expect game.world.room.in_sieve.total() < left
+  }
+}
+
+test "a drag leaves an unbroken band from where it began, however quick it is" {
+  var game = stopped(), luck = Dice(u32(each(1..=3)))
+  (steps, way) = (each(1, 6, 15, 60), luck.scatter().normalize_or_zero() * 90)
+  (from, to) = (vec2(-168, 24) - way, vec2(-168, 24) + way)
+  game.point_at(Vec3.of(from, 46))
+  game.handle(:press)
+  for step in 1..=steps {
+    game.step()
+    game.point_at(Vec3.of(from.mix(to, F32(step) / F32(steps)), 46))
+  }
+
+  for request in [Request.release, :point(none)] { game.handle(request) }
+  game.run_for(60)
+  dusted = game.dusted_places()
+
+  // The sieve trails a quick pointer, so the band may stop 20 short of where that let go.
+  for part in 0..=32 {
+    expect dusted.any(at => (at - from.mix(to, F32(part) / 36)).length() < 3)
+  }
+
+  expect dusted.all(at => (at - from).cross(way).abs() / 90 < 45)
+}
+
+test "a dusting whose turn comes during a press takes the sieve, and nothing follows it" {
+  var game = stopped()
+  for errand in [Errand.sweep, :dust_all_over] { game.handle(:run(errand)) }
+  game.run_for(120)
+  game.point_at(vec3(-200, 24, 46))
+  for request in [Request.choose(:sieve(:cocoa)), :press] { game.handle(request) }
+  if each(true, false) { game.handle(:release) }
+  while game.baker.is_busy() and not game.baker.is_sifting() { game.step() }
+  cocoa = game.world.room.in_sieve.of(:cocoa)
+  game.finish()
+  game.run_for(30)
+  expect game.world.room.in_sieve.of(:cocoa) == cocoa
+  expect game.world.room.in_sieve.of(:sugar) == supply - 424_800
+}
