@@ -95,6 +95,7 @@ fn Game.job_for(self, errand: Errand) -> Job {
 
 fn Game.begin_next_job(edit self) {
   job = @baker.next_job() else return
+  if job is :dust(_) { @visitor.let_go(edit @world, edit @baker) }
   plan = @chores_for(job)
   @baker.begin_next_job(edit @world, plan)
 }

@@ -36,14 +36,14 @@ type Grasp = nothing | shaking | cutting(Nick) | carrying(seen: Vec2, at: Vec2)
 
 // `powder` is the last one that was chosen, even if another tool has been taken since.
 // `pointer` is a point of the picture. `raise` is how high the visitor likes the stencil held.
-// After a tap, the sieve goes on shaking over `tapped` for `shakes_left` more steps.
+// A press last had the sieve over `spot`. After a tap, it shakes there for `shakes_left` more steps.
 pub type Visitor {
   pub readonly tool: Tool = :sieve(:sugar),
   pub readonly powder: Powder = :sugar,
   pub raise: F32 = 0,
   pointer: Vec2? = none,
   grasp: Grasp = :nothing,
-  tapped: Vec2 = Vec2.zero(),
+  spot: Vec2 = Vec2.zero(),
   shakes_left: Int = 0,
 }
 
@@ -62,7 +62,8 @@ pub fn Visitor.point(edit self, edit world: World, view: View, place: Vec2?) {
     :cutting(_) => @cut_to(edit world, plane_under(world.hand.pose, view, seen))
     :carrying(grabbed, at) =>
       world.hand.goal.at = within_reach(at + view.unproject(seen - grabbed, 0))
-    :shaking | :nothing => {}
+    :shaking => @spot = place_under(world, view, seen)
+    :nothing => {}
   }
 }
 
@@ -76,7 +77,8 @@ pub fn Visitor.press(edit self, edit world: World, edit baker: Baker, view: View
   if baker.is_on_duty { baker.ask(edit world, []) }
   if @tool is :sieve(_) {
     if baker.is_sifting() { baker.ask(edit world, []) }
-    (@grasp, @tapped, @shakes_left) = (:shaking, place_under(world, view, seen), shortest_shake)
+    (@grasp, @spot, @shakes_left) = (:shaking, place_under(world, view, seen), shortest_shake)
+    world.sieves.start_at(@spot)
     return
   }
 
@@ -124,7 +126,7 @@ fn Visitor.set_down(self, edit world: World, edit baker: Baker) {
 
 pub fn Visitor.step(edit self, edit world: World, baker: Baker, view: View) {
   if baker.is_on_duty { return }
-  if baker.is_sifting() { @shakes_left = 0 } else { @hold_sieve(edit world, view) }
+  if not baker.is_sifting() { @hold_sieve(edit world, view) }
   if baker.is_busy() { return }
 
   seen = @pointer else {
@@ -152,10 +154,13 @@ fn Visitor.hold_sieve(edit self, edit world: World, view: View) {
 
   world.sieves.chosen = powder
   world.sieves.is_shaking = @grasp == :shaking or @shakes_left > 0
-  if @pointer is some(seen) and (@grasp == :shaking or sieve_under(world, view, seen) is none) {
-    world.sieves.aim = place_under(world, view, seen)
+  if @pointer is some(seen) and @grasp == :shaking {
+    @spot = place_under(world, view, seen)
+    world.sieves.aim = @spot
   } else if @shakes_left > 0 {
-    world.sieves.aim = @tapped
+    world.sieves.aim = @spot
+  } else if @pointer is some(seen) and sieve_under(world, view, seen) is none {
+    world.sieves.aim = place_under(world, view, seen)
   }
 }
 

@@ -20,12 +20,20 @@ const reach = vec2(340, 200)
 // It's held this far above the paper or the cake.
 const headroom: F32 = 84
 
+// A sieve that's shaken first hurries to its spot, and nothing falls until it's there. So it leaves
+// no trail on the way. From then on it sifts wherever it's led.
+type Stage = still | hurrying(spot: Vec2) | sifting(Powder)
+
+// A sieve is over its spot once it's this near.
+const near_enough: F32 = 2
+
 // `places` has the middle of each sieve's mesh.
 pub type Sieves {
   pub readonly places: [Vec3; 4],
   pub chosen: Powder = :sugar,
   pub aim: Vec2? = none,
   pub is_shaking: Bool = false,
+  stage: Stage = :still,
 }
 
 pub fn resting_place(powder: Powder) -> Vec3 { vec3(56 + F32(Int(powder)) * 77, -180, 0) }
@@ -38,15 +46,36 @@ pub fn Sieves.new() -> Sieves {
 
 pub fn Sieves.put_down(edit self) { (@aim, @is_shaking) = (none, false) }
 
+// The shaking begins afresh at this spot, even if the sieve was sifting somewhere else.
+pub fn Sieves.start_at(edit self, spot: Vec2) { @stage = :hurrying(spot) }
+
 pub fn Sieves.move(edit self, paper: Pose, step: Int) {
+  if not @is_shaking or @aim is none {
+    @stage = :still
+  } else if @aim is some(aim) and @stage is not :hurrying(_) and @stage != :sifting(@chosen) {
+    @start_at(aim)
+  }
+
   for powder in Powder.all {
     place = @places[Int(powder)]
-    @places[Int(powder)] = if powder == @chosen and @aim is some(aim) {
-      place.mix(hover(within_reach(aim), paper) + @shake(step), 0.26)
+    @places[Int(powder)] = if powder == @chosen and @stage is :hurrying(spot) {
+      place.mix(hover(within_reach(spot), paper), 0.6)
+    } else if powder == @chosen and @aim is some(aim) {
+      @follow(place, hover(within_reach(aim), paper) + @shake(step))
     } else {
       place.mix(homeward(place, resting_place(powder)), 0.1)
     }
   }
+
+  :hurrying(spot) = @stage else return
+  distance = (within_reach(spot) - @places[Int(@chosen)].xy()).length()
+  if distance < near_enough { @stage = :sifting(@chosen) }
+}
+
+// While it sifts, a sieve goes no more than its radius in a step, so that its band has no gaps.
+fn Sieves.follow(self, place: Vec3, target: Vec3) -> Vec3 {
+  most = if @is_shaking { radius / max((target - place).xy().length(), radius) } else { 1 }
+  place.mix(target, min(0.26, most))
 }
 
 fn within_reach(aim: Vec2) -> Vec2 { aim.max(reach * -1).min(reach) }
@@ -66,14 +95,7 @@ fn homeward(place: Vec3, home: Vec3) -> Vec3 {
   Vec3.of(home.xy(), min((place - home).xy().length() * 1.5, place.z))
 }
 
-// Nothing falls until the sieve has been picked up and has nearly reached its aim, so that it
-// leaves no trail on the way there.
-pub fn Sieves.is_sifting(self) -> Bool {
-  aim = @aim else return false
-  place = @places[Int(@chosen)]
-  is_near = (within_reach(aim) - place.xy()).length() < 2 * radius
-  @is_shaking and is_near and place.z > bake.clearance
-}
+pub fn Sieves.is_sifting(self) -> Bool { @is_shaking and @stage == :sifting(@chosen) }
 
 pub fn Sieves.sift(self, edit room: Kitchen, edit dice: Dice, edit specks: Specks, paper: Pose) {
   claim room.keeps_gripped_load(old room)
