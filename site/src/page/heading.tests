@@ -99,3 +99,27 @@ test "the heading is easy to read with dusted paper raised or tilted behind it" 
 
   expect (contrasts.min() else 0.0) >= 4.5
 }
+
+test "the heading is easy to read over any color" (r: u8, g: u8, b: u8) {
+  for behind in [TestColor { r, g, b }, TestColor { r: 255, g: 255, b: 255 }, TestColor {}] {
+    expect contrast_over(behind) >= 4.5
+  }
+}
+
+test "in any window, the heading's words stay on its backing" {
+  set_time_limit(240s)
+  tab = open_kitchen()
+  for (width, height) in [
+    (1920, 1080), (1280, 800), (800, 600), (667, 375), (390, 800), (320, 600),
+  ] {
+    tab.resize(width, height)
+    wait(100ms)
+    backing = tab.bounding_box(css(".heading"))
+    for box in tab.bounding_boxes(css(words)) {
+      expect has_point(backing, box.x, box.y)
+      expect has_point(backing, box.x + box.width, box.y + box.height)
+    }
+
+    expect not tab.overflows_horizontally(css(".heading"))
+  }
+}
