@@ -18,8 +18,8 @@ canvas.holding-paper:active { cursor: grabbing; }
 main > .alert { position: fixed; top: 45%; left: 50%; translate: -50%; }
 .toasts { --toasts-inset: 0.5rem 0.5rem auto auto; }
 
-/* The heading lies over the far corner of the table, and lets the pointer through. */
-.heading { grid-area: 1 / 1; place-self: start; z-index: 1; max-width: 50vw; padding: 1.6vw 2vw; color: #fbf3e6; text-shadow: 0 1px 4px #0b1a20; pointer-events: none; }
+/* The heading lies over the far corner of the table, and lets the pointer through. Its backing is dark enough for white to pass behind it. */
+.heading { grid-area: 1 / 1; place-self: start; z-index: 1; max-width: 50vw; margin: 0.8vw; padding: 0.8vw 1.2vw; border-radius: 0.6rem; background: #14242bdd; color: #fbf3e6; pointer-events: none; }
 .heading h1 { margin: 0; font-size: clamp(1.2rem, 2.5vw, 2.6rem); font-weight: 500; font-style: italic; }
 .heading p { margin: 0.2em 0 0.7em; font-size: clamp(0.8rem, 1.1vw, 1.1rem); }
 .heading .muted, .ledger dt { color: #b9cfd6; }
@@ -64,7 +64,7 @@ main > .alert { position: fixed; top: 45%; left: 50%; translate: -50%; }
 @media (orientation: portrait) {
   main { grid-template-rows: auto minmax(0, 1fr) auto; }
   .picture { grid-area: 2 / 1; }
-  .heading { width: 100%; max-width: none; padding: 0.5rem 0.8rem; }
+  .heading { width: 100%; max-width: none; margin: 0; padding: 0.5rem 0.8rem; }
   .heading p { height: 1.5em; margin: 0 0 0.2em; overflow: hidden; }
   .ledger { justify-content: space-between; }
   .ledger div { width: auto; }
