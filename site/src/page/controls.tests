@@ -364,15 +364,15 @@ test "the status counts the errands that wait, and the button goes by the last o
   tab = open_kitchen()
   for (key, button, waiting) in [
     ("l", "Lift off", ""),
-    ("d", "Lift off", " 1 more waiting."),
-    ("l", "Lay on", " 2 more waiting."),
+    ("d", "Lift off", " 1 waiting."),
+    ("l", "Lay on", " 2 waiting."),
   ] {
     tab.press(key)
     wait(200ms)
     expect tab.is_visible(button) and status(tab) == "Laying the stencil on the cake.{waiting}"
   }
 
-  expect becomes_true(5s, () => status(tab) == "Sifting sugar. 1 more waiting.")
+  expect becomes_true(5s, () => status(tab) == "Sifting sugar. 1 waiting.")
   expect becomes_true(15s, () => tab.is_visible("A clean lift! Not a grain slid onto the cake."))
   wait_for_errand(tab)
   expect ledger(tab)[1] == 0 and 90_000 <= ledger(tab)[2] <= 110_000 and tab.is_visible("Lay on")
@@ -405,5 +405,16 @@ test "the keys still work once Tilt has been disabled while it had the focus" {
   expect tab.is_disabled("Tilt")
   tab.press("d")
   wait(200ms)
-  expect status(tab) == "Laying the stencil on the cake. 1 more waiting."
+  expect status(tab) == "Laying the stencil on the cake. 1 waiting."
+}
+
+test "on a phone, the longest status has room to say how many are waiting" {
+  set_time_limit(120s)
+  tab = open_kitchen(360, 740)
+  tab.type("Height", "50")
+  for _ in 0..13 { tab.press("l") }
+  wait(200ms)
+  expect status(tab) == "Holding the stencil high, for a soft print. 12 waiting."
+  (line, count) = (tab.bounding_box(css("#status")), tab.bounding_box(css("#waiting")))
+  expect count.y + count.height <= line.y + line.height
 }
