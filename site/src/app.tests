@@ -1,5 +1,5 @@
 import shading { Vec3, vec2, vec3 }
-import test_tabs { css, open_tab, role, wait }
+import test_tabs { becomes_true, css, open_tab, role, wait }
 import ./looking {
   is_blue_paint, is_china, is_chocolate, is_paper, is_wood, is_cocoa, is_green, is_pink, is_sugar,
   look, open_kitchen, pixel_of,
@@ -81,4 +81,13 @@ test "the powder is still there when a lost GPU comes back" {
   tab.lose_gpu(missing_for: 1s)
   wait(5s)
   expect look(tab, [vec3(-168, 24, 46)]).all(is_sugar)
+}
+
+test "errands that are asked for while the GPU is away are done when it's back" {
+  set_time_limit(240s)
+  tab = open_kitchen()
+  tab.lose_gpu(missing_for: 1s)
+  wait(200ms)
+  for key in ["l", "3", "d"] { tab.press(key) }
+  expect becomes_true(8s, () => tab.texts(css("#status")) == ["Sifting cocoa."])
 }
