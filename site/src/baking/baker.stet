@@ -91,7 +91,9 @@ pub fn Baker.add_job(edit self, edit world: World, job: Job) {
 }
 
 // The job whose turn has come, if there is one.
-pub fn Baker.next_job(self) -> Job? { if @is_busy() { none } else { @waiting.first() } }
+pub fn Baker.next_job(self) -> Job? {
+  if @is_busy() { none } else { @waiting.first() }
+}
 
 pub fn Baker.begin_next_job(edit self, edit world: World, take plan: List<Chore>) {
   world.put_knife_down()

@@ -7,7 +7,9 @@ pub view Heading() {
     <h1>"Sugar Through a Stencil"</h1>
     <p id="status">
       "{session.latest.status}."
-      if session.latest.waiting > 0 { <span id="waiting">" {session.latest.waiting} waiting."</span> }
+      if session.latest.waiting > 0 {
+        <span id="waiting">" {session.latest.waiting} waiting."</span>
+      }
       if session.latest.is_baker_on_duty {
         <span class="muted">" Touch the cake to take over."</span>
       }
