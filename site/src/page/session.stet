@@ -18,6 +18,9 @@ pub var latest = Readout {}
 var requests: List<Request> = []
 
 pub fn send(request: Request) {
+  // Nothing that a button, a slider or a shortcut asks for is lost.
+  claim request is :point(_) | :press or identical(@requests, old @requests + [request])
+
   if @has_gpu == true or request == :release { @requests.push(request) }
 }
 
