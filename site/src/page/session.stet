@@ -17,11 +17,12 @@ pub var has_gpu: Bool? = none
 pub var latest = Readout {}
 var requests: List<Request> = []
 
+// With no GPU there's no picture to point at, but any other request waits for it to come back.
 pub fn send(request: Request) {
   // Nothing that a button, a slider or a shortcut asks for is lost.
   claim request is :point(_) | :press or identical(@requests, old @requests + [request])
 
-  if @has_gpu == true or request == :release { @requests.push(request) }
+  if @has_gpu == true or request is not :point(_) | :press { @requests.push(request) }
 }
 
 // A browser may take its GPU away, as after a long sleep, and then have none for a while.
