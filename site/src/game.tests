@@ -2,7 +2,7 @@ import shading { Vec3, vec3 }
 import ./motion/dice { Dice }
 import ./motion/places { board_center, cell_of, point_of }
 import ./page/readout { Readout }
-import ./rules/grid { cell }
+import ./rules/grid { Grid, cell }
 import ./rules/kitchen { Hold, supply, table_cells }
 import ./rules/piles { Piles }
 import ./rules/powder { Powder }
@@ -667,4 +667,48 @@ test "a dusting whose turn comes during a press takes the sieve, and nothing fol
   game.run_for(30)
   expect game.world.room.in_sieve.of(:cocoa) == cocoa
   expect game.world.room.in_sieve.of(:sugar) == supply - 424_800
+}
+
+// ## What each errand does
+
+test "sweeping and a new stencil leave the same cake, with its print on it" {
+  set_time_limit(120s)
+  var game = stopped()
+  for errand in [Errand.lift_or_lay, :dust_all_over] { game.run_errand(errand) }
+  game.run_for(120)
+  (baked, printed) = (copy game.world.bake, game.world.room.on_cake.tally.total())
+
+  // These are clear of the fruit and the rim.
+  middle = Grid.around(cell(-168, 24), 60)
+  places = List.filled_by(middle.size(), index => middle.cell_at(index))
+  print = places.map(at => game.world.room.pile(at).size)
+  for errand in [Errand.sweep, :new_stencil(:hearts)] {
+    game.run_errand(errand)
+    room = game.world.room
+    expect game.world.bake == baked and room.on_cake.tally.total() > printed * 9 / 10
+    is_unchanged = places.map(at => room.pile(at).size) == print
+    expect is_unchanged
+  }
+}
+
+test "a dusting sifts the powder that was chosen last, and no other" {
+  var game = stopped()
+  chosen = each(Powder.all)
+  game.handle(:choose(:sieve(chosen)))
+  if chosen == :cocoa { game.handle(:choose(:hand)) }
+  game.run_errand(:dust_all_over)
+  for powder in Powder.all {
+    expect supply - game.world.room.in_sieve.of(powder)
+      == if powder == chosen { 424_800 } else { 0 }
+  }
+}
+
+test "a stencil is laid at the height that was chosen beforehand" {
+  var game = stopped()
+  raise = each(0, 30)
+  game.handle(:hold_at_height(raise))
+  game.run_for(120)
+  game.run_errand(each(Errand.lift_or_lay, :new_stencil(:blossom)))
+  game.run_for(120)
+  expect game.world.room.hold == Hold { center: cell(-168, 24), height: (61 + raise) * 8 }
 }
