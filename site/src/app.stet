@@ -13,6 +13,9 @@ import ./rules/kitchen { Kitchen }
 // A new kitchen would start its count outside the rules, so only a new game may make one.
 claim never uses Kitchen.new except [Game.new]
 
+// The page can't change the cake behind the game's back.
+claim never uses Kitchen.change_cake except [Game.step]
+
 view Page() {
   var keys = shortcuts.Listener()
   var shows_help = false

@@ -5,6 +5,7 @@ import ./baking/chores { Chore, careful_tilt, downhill }
 import ./baking/lace { Pattern }
 import ./baking/recipes
 import ./picture/view { View }
+import ./rules/kitchen { Kitchen }
 import ./visitor { Tool, Visitor }
 import ./world { World }
 
@@ -27,6 +28,13 @@ pub type Game {
   pub readonly visitor: Visitor = Visitor(),
   pub view: View = View(vec2(1600, 900)),
 }
+  // The cake is never changed unless the baker has leave to, which only a request can give.
+  claim every pub method {
+    old @baker.may_take_cake() or Kitchen.change_cake never called
+  }
+  claim every pub method except [handle] {
+    old @baker.may_take_cake() or not @baker.may_take_cake()
+  }
 
 pub fn Game.new(seed: u32) -> Game {
   var first = World(seed)
@@ -42,6 +50,11 @@ pub fn Game.step(edit self) {
 }
 
 pub fn Game.handle(edit self, request: Request) {
+  // Only asking for a new cake, or putting the baker on duty, gives leave to take the cake.
+  claim if @baker.may_take_cake() {
+    old @baker.may_take_cake() or request is :run(:new_cake) | :toggle_baker
+  }
+
   match request {
     :point(place) => @visitor.point(edit @world, @view, place.map(uv => @view.from_canvas(uv)))
     :press => @visitor.press(edit @world, edit @baker, @view)
@@ -101,6 +114,18 @@ fn Game.begin_next_job(edit self) {
 }
 
 fn Game.chores_for(edit self, job: Job) -> List<Chore> {
+  claim result.any(chore => chore is :serve(_, _)) == (job == :new_cake)
+
+  // Only a dusting sifts, and in its own powder. Paper is only laid at the chosen height.
+  claim result.any(chore => chore is :sift(_, _)) == (job is :dust(_))
+  claim every chore in result {
+    if chore is :sift(powder, _) { job == :dust(powder) }
+  }
+
+  claim every chore in result {
+    if chore is :lay(raise) { identical(raise, @visitor.raise) }
+  }
+
   take_off = recipes.take_off(careful_tilt)
   lay: List<Chore> = [:lay(@visitor.raise)]
   match job {

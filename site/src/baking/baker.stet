@@ -21,6 +21,11 @@ pub type Baker {
   cakes_planned: Size = 0,
 }
 
+// The baker is on duty, or a new cake has been asked for and hasn't come down yet.
+pub spec fn Baker.may_take_cake(self) -> Bool {
+  @is_on_duty or @waiting.has(:new_cake) or @chores.any(chore => chore is :serve(_, _))
+}
+
 pub fn Baker.new(edit world: World) -> Baker {
   for stroke in lace.design(:doily, world.folds, edit world.dice) { world.cut(stroke) }
   world.put_knife_down()
