@@ -28,6 +28,9 @@ pub type Game {
   pub readonly visitor: Visitor = Visitor(),
   pub view: View = View(vec2(1600, 900)),
 }
+  // No errand is under way while the paper is in the visitor's hand, so setting it down spoils
+  // none.
+  claim not @visitor.is_carrying() or @baker.is_idle()
   // The cake is never changed unless the baker has leave to, which only a request can give.
   claim every pub method {
     old @baker.may_take_cake() or Kitchen.change_cake never called
@@ -43,6 +46,17 @@ pub fn Game.new(seed: u32) -> Game {
 }
 
 pub fn Game.step(edit self) {
+  // Errands leave the line from its front, one at a time, to be begun once the baker is free.
+  claim before Game.chores_for(game, job) {
+    job == (old @baker).waiting.first() and not game.baker.is_busy()
+  }
+
+  claim if Game.chores_for called {
+    identical(@baker.waiting, (old @baker).waiting[1..])
+  } else {
+    identical(@baker.waiting, (old @baker).waiting)
+  }
+
   @baker.step(edit @world)
   @visitor.step(edit @world, @baker, @view)
   @world.step()
@@ -50,6 +64,16 @@ pub fn Game.step(edit self) {
 }
 
 pub fn Game.handle(edit self, request: Request) {
+  // Only a press or the baker's button calls off an errand. A new one joins the end of the line.
+  claim if (old @baker).is_on_errand() and request is not :press | :toggle_baker {
+    @baker.has_same_chores(old @baker)
+      and if request is :run(errand) {
+        identical(@baker.waiting, (old @baker).waiting + [(old self).job_for(errand)])
+      } else {
+        identical(@baker.waiting, (old @baker).waiting)
+      }
+  }
+
   // Only asking for a new cake, or putting the baker on duty, gives leave to take the cake.
   claim if @baker.may_take_cake() {
     old @baker.may_take_cake() or request is :run(:new_cake) | :toggle_baker
@@ -97,6 +121,8 @@ fn Game.run(edit self, errand: Errand) {
 }
 
 fn Game.job_for(self, errand: Errand) -> Job {
+  claim errand != :dust_all_over or result == :dust(@visitor.powder)
+
   match errand {
     :dust_all_over => :dust(@visitor.powder)
     :lift_or_lay => if @baker.leaves_paper_on_cake(@world) { :lift_off } else { :lay_on }

@@ -50,6 +50,8 @@ pub type Visitor {
 
 pub fn Visitor.new() -> Visitor { Visitor {} }
 
+pub spec fn Visitor.is_carrying(self) -> Bool { @grasp is :carrying(_, _) }
+
 pub fn Visitor.choose(edit self, tool: Tool) {
   @tool = tool
   if tool is :sieve(powder) { @powder = powder }

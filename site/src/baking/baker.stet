@@ -26,6 +26,20 @@ pub spec fn Baker.may_take_cake(self) -> Bool {
   @is_on_duty or @waiting.has(:new_cake) or @chores.any(chore => chore is :serve(_, _))
 }
 
+pub spec fn Baker.is_idle(self) -> Bool {
+  not @is_on_duty and @chores.is_empty() and @waiting.is_empty()
+}
+
+// The same chores are in hand and just as far along, though the height of a laying may differ.
+pub spec fn Baker.has_same_chores(self, was: Baker) -> Bool {
+  @is_on_duty == was.is_on_duty
+    and @steps == was.steps
+    and @chores.size == was.chores.size
+    and every index, chore in was.chores {
+      if chore is :lay(_) { @chores[index] is :lay(_) } else { identical(@chores[index], chore) }
+    }
+}
+
 pub fn Baker.new(edit world: World) -> Baker {
   for stroke in lace.design(:doily, world.folds, edit world.dice) { world.cut(stroke) }
   world.put_knife_down()
@@ -33,6 +47,15 @@ pub fn Baker.new(edit world: World) -> Baker {
 }
 
 pub fn Baker.step(edit self, edit world: World) {
+  // An errand's chores are done in order, and each is left only once it's finished.
+  claim if not old @is_on_duty {
+    if Chore.work returned true {
+      identical(@chores, (old @chores)[1..])
+    } else {
+      identical(@chores, old @chores)
+    }
+  }
+
   if @chores.is_empty() and @is_on_duty { @chores = @next_cake(edit world) }
   if @chores.is_empty() { return }
 
