@@ -28,8 +28,7 @@ pub type Game {
   pub readonly visitor: Visitor = Visitor(),
   pub view: View = View(vec2(1600, 900)),
 }
-  // No errand is under way while the paper is in the visitor's hand, so setting it down spoils
-  // none.
+  // No errand is under way while the visitor carries the paper, so setting it down spoils none.
   claim not @visitor.is_carrying() or @baker.is_idle()
   // The cake is never changed unless the baker has leave to, which only a request can give.
   claim every pub method {

@@ -36,8 +36,7 @@ type Grasp = nothing | shaking | cutting(Nick) | carrying(seen: Vec2, at: Vec2)
 
 // `powder` is the last one that was chosen, even if another tool has been taken since.
 // `pointer` is a point of the picture. `raise` is how high the visitor likes the stencil held.
-// A press last had the sieve over `spot`. After a tap, it shakes there for `shakes_left` more
-// steps.
+// A press last had the sieve over `spot`. After a tap it shakes there for `shakes_left` more steps.
 pub type Visitor {
   pub readonly tool: Tool = :sieve(:sugar),
   pub readonly powder: Powder = :sugar,

@@ -21,7 +21,7 @@ pub type Baker {
   cakes_planned: Size = 0,
 }
 
-// The baker is on duty, or a new cake has been asked for and hasn't come down yet.
+// The baker is on duty, or a new cake has been asked for and is still owed.
 pub spec fn Baker.may_take_cake(self) -> Bool {
   @is_on_duty or @waiting.has(:new_cake) or @chores.any(chore => chore is :serve(_, _))
 }
