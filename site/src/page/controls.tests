@@ -138,18 +138,22 @@ test "tilting past a powder's grip starts a landslide" {
   tab = open_kitchen()
   tab.press("l")
   wait_for_errand(tab)
-  hold_over(tab, vec3(-168, 24, 61), 1s)
+
+  // This is well uphill, so that no grain runs as far as the rim and slips off the cake's count.
+  hold_over(tab, vec3(-168 - 36, 24 - 48, 61), 1s)
   tab.type("Height", "20")
   tab.type("Tilt", "7")
   wait(2s)
-  printed = ledger(tab)[2]
+  printed = ledger(tab)[2] + ledger(tab)[4]
   expect tab.texts(css("#height, #tilt")) == ["+20 mm", "7°"] and tab.count(css(".sliding")) == 0
 
   tab.type("Tilt", "11")
   wait(2s)
   tab.type("Tilt", "0")
   wait(1s)
-  slid = ledger(tab)[2] - printed
+  [_, _, on_cake, on_table, dissolved] = ledger(tab) else never
+  expect on_table == 0
+  slid = on_cake + dissolved - printed
   tab.click("Lift off")
   expect slid > 0
   expect becomes_true(
