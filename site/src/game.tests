@@ -6,6 +6,7 @@ import ./rules/grid { Grid, cell }
 import ./rules/kitchen { Hold, supply, table_cells }
 import ./rules/piles { Piles }
 import ./rules/powder { Powder }
+import ./rules/samples { roundness }
 
 fn Game.run_for(edit self, steps: Int) {
   for _ in 0..steps { @step() }
@@ -667,6 +668,17 @@ test "a dusting whose turn comes during a press takes the sieve, and nothing fol
   game.run_for(30)
   expect game.world.room.in_sieve.of(:cocoa) == cocoa
   expect game.world.room.in_sieve.of(:sugar) == supply - 424_800
+}
+
+test "a sieve that's held still for half a minute builds a round heap" {
+  set_time_limit(120s)
+  var game = stopped()
+  game.point_at(vec3(-168, 24, 46))
+  game.handle(:press)
+  game.run_for(30 * 60)
+  game.handle(:release)
+  game.run_for(10 * 60)
+  expect roundness(at => game.world.room.pile(at.plus(cell(-168, 24))).size > 0) >= 0.85
 }
 
 // ## What each errand does

@@ -1,7 +1,8 @@
 import ../rules/cake { Cake, Crumb }
-import ../rules/grid { cell }
+import ../rules/grid { Side, cell }
 import ../rules/kitchen { Hold }
-import ../rules/samples { from_center, pour, slotted_kitchen }
+import ../rules/samples { from_center, pour, roundness, slotted_kitchen }
+import ./places { cell_of }
 
 fn settle_for(edit room: Kitchen, steps: Int) {
   var dice = Dice(1)
@@ -25,9 +26,10 @@ test "a tower slumps into a heap that's nowhere too steep, on the cake or the ta
 fn too_steep(room: Kitchen, around: Cell) -> List<Cell> {
   cells_of(Grid.around(around, 30)).filter(at => {
     top = room.pile(at).last() else return false
-    table_cells.has(at) and Side.all.any(side => {
-      next = at.plus(side.step)
-      table_cells.has(next) and room.level(at) - room.level(next) > top.repose
+    ways = if room.pile(at).size > 24 { Way.all[..] } else { Way.all[..4] }
+    table_cells.has(at) and ways.any(way => {
+      next = at.plus(way.step)
+      table_cells.has(next) and (room.level(at) - room.level(next)) * 100 > top.repose * way.length
     })
   })
 }
@@ -55,6 +57,27 @@ test "a tower slumps at the table's edge" {
   pour(edit room, :cocoa, at, 500)
   settle_for(edit room, 400)
   expect too_steep(room, at) == []
+}
+
+test "a heap of any powder is round, on the cake, the table or the paper" {
+  set_time_limit(120s)
+  (powder, surface) = (each(Powder.all), each("cake", "table", "paper"))
+  var room = slotted_kitchen(), dice = Dice(1)
+  expect room.change_stencil(_ => if surface == "paper" { 16 } else { -16 })
+  center = from_center(if surface == "table" { 250 } else { 0 }, 0)
+  for step in 0..700 {
+    for _ in 0..if step < 500 { 400 } else { 0 } {
+      pour(edit room, powder, center.plus(cell_of(dice.scatter() * 8)), 1)
+    }
+
+    settle(edit room, edit dice, step)
+  }
+
+  expect roundness(at => if surface == "paper" {
+    room.stencil.pile(at).size > 0
+  } else {
+    room.pile(center.plus(at)).size > 0
+  }) >= 0.85
 }
 
 test "a tower beside a hole slumps, and stays on the paper" {

@@ -52,6 +52,35 @@ pub table Side | step: Cell {
   near         | cell(0, 1)
 }
 
+// The ways that a grain can slip: to a side, to a corner, or by a knight's move. With only the
+// first four, a heap would be a pyramid. `length` is in hundredths of a cell.
+pub table Way   | step: Cell   | length: Int {
+  left          | cell(-1, 0)  | 100
+  right         | cell(1, 0)   | 100
+  far           | cell(0, -1)  | 100
+  near          | cell(0, 1)   | 100
+  far_left      | cell(-1, -1) | 141
+  near_right    | cell(1, 1)   | 141
+  far_right     | cell(1, -1)  | 141
+  near_left     | cell(-1, 1)  | 141
+  left_by_far   | cell(-2, -1) | 224
+  right_by_near | cell(2, 1)   | 224
+  far_by_right  | cell(1, -2)  | 224
+  near_by_left  | cell(-1, 2)  | 224
+  left_by_near  | cell(-2, 1)  | 224
+  right_by_far  | cell(2, -1)  | 224
+  far_by_left   | cell(-1, -2) | 224
+  near_by_right | cell(1, 2)   | 224
+}
+
+// Each length is the true one, to the nearest hundredth.
+claim every way: Way {
+  spec squared = (way.step.x * way.step.x + way.step.y * way.step.y) * 200 * 200
+  (2 * way.length - 1) * (2 * way.length - 1)
+    < squared
+    < (2 * way.length + 1) * (2 * way.length + 1)
+}
+
 // A rectangle of cells, which are numbered row by row.
 pub data Grid { left: Int, top: Int, width: Size, height: Size }
 

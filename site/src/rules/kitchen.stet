@@ -1,7 +1,7 @@
 // Where every grain is. Other modules choose which grains to move and when, but they can only move
 // them by these methods, so the rules here hold whatever they do.
 import ./cake { Cake }
-import ./grid { Cell, Grid, Side, cell }
+import ./grid { Cell, Grid, Way, cell }
 import ./piles { Piles }
 import ./powder { Powder, Tally }
 import ./stencil { Stencil }
@@ -237,25 +237,27 @@ pub fn Kitchen.sift(edit self, powder: Powder, above: Cell, drift: Drift) -> Boo
 
 // ## Slipping and sliding
 
-// Moves a pile's top grain to the next cell, if the step down is too steep for that powder.
-pub fn Kitchen.slip(edit self, from: Cell, side: Side) -> Bool {
-  spec step_down = old @level(from) - old @level(from.plus(side.step))
+// Moves a pile's top grain to a cell nearby, if the step down is too steep for that powder.
+pub fn Kitchen.slip(edit self, from: Cell, way: Way) -> Bool {
+  spec step_down = old @level(from) - old @level(from.plus(way.step))
   claim result
     == (table_cells.has(from)
-      and table_cells.has(from.plus(side.step))
+      and table_cells.has(from.plus(way.step))
       and (old @pile(from)).last() is some(top)
-      and step_down > top.repose)
+      and top.slips((old @pile(from)).size, way, step_down))
   claim if not result { identical(self, old self) }
   claim if result and (old @pile(from)).last() is some(top) {
     @pile(from) + [top] == old @pile(from)
-      and @pile(from.plus(side.step)) == old @pile(from.plus(side.step)) + [top]
-      and @differs_only_at(old self, [from, from.plus(side.step)])
+      and @pile(from.plus(way.step)) == old @pile(from.plus(way.step)) + [top]
+      and @differs_only_at(old self, [from, from.plus(way.step)])
   }
 
-  to = from.plus(side.step)
+  to = from.plus(way.step)
   if not table_cells.has(from) or not table_cells.has(to) { return false }
-  powder = @pile(from).last() else return false
-  if @level(from) - @level(to) <= powder.repose { return false }
+  pile = @pile(from)
+  powder = pile.last() else return false
+  drop = @cake.height_at(from) + pile.size - @level(to)
+  if not powder.slips(pile.size, way, drop) { return false }
 
   _ = if cake.covers(from) {
     @on_cake.take_top(cake.cells.index_of(from))
@@ -268,20 +270,20 @@ pub fn Kitchen.slip(edit self, from: Cell, side: Side) -> Bool {
 }
 
 // The same for a pile on the stencil, which spreads over the paper but never leaves it.
-pub fn Kitchen.slip_on_stencil(edit self, from: Cell, side: Side) -> Bool {
+pub fn Kitchen.slip_on_stencil(edit self, from: Cell, way: Way) -> Bool {
   spec paper = old @stencil
-  spec next = from.plus(side.step)
+  spec next = from.plus(way.step)
   claim result
-    == (paper.is_solid(from)
-      and paper.is_solid(next)
+    == (paper.is_solid_along(from, way)
       and paper.pile(from).last() is some(top)
-      and paper.pile(from).size - paper.pile(next).size > top.repose)
+      and top.slips(paper.pile(from).size, way, paper.pile(from).size - paper.pile(next).size))
   claim if result { @stencil.has_shifted(paper, from, next) } else { identical(self, old self) }
 
-  to = from.plus(side.step)
-  if not @stencil.is_solid(from) or not @stencil.is_solid(to) { return false }
+  to = from.plus(way.step)
+  if not @stencil.is_solid_along(from, way) { return false }
   powder = @stencil.pile(from).last() else return false
-  if @stencil.pile(from).size - @stencil.pile(to).size <= powder.repose { return false }
+  depth = @stencil.pile(from).size
+  if not powder.slips(depth, way, depth - @stencil.pile(to).size) { return false }
 
   @stencil.shift(from, to)
   true

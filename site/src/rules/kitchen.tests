@@ -81,10 +81,37 @@ test "a pile on the paper stands at its powder's steepest step, and one grain mo
   powder = each(Powder.all)
   var room = slotted_kitchen()
   pour(edit room, powder, from_center(0, 0), powder.repose)
-  expect Side.all.all(side => not room.slip_on_stencil(cell(0, 0), side))
+  expect Way.all.all(way => not room.slip_on_stencil(cell(0, 0), way))
 
   pour(edit room, powder, from_center(0, 0), 1)
   expect room.slip_on_stencil(cell(0, 0), :far) and room.stencil.pile(cell(0, -1)) == [powder]
+}
+
+test "a heap stands a taller step the farther away its foot is, and one grain more slips" {
+  (way, tallest) = each((Way.left, 5), (Way.far_left, 7), (Way.left_by_far, 11))
+  var room = slotted_kitchen()
+  pour(edit room, :sugar, from_center(0, 0), 40)
+  pour(edit room, :sugar, from_center(way.step.x, way.step.y), 40 - tallest)
+  expect not room.slip_on_stencil(cell(0, 0), way)
+
+  pour(edit room, :sugar, from_center(0, 0), 1)
+  expect room.slip_on_stencil(cell(0, 0), way)
+}
+
+test "a dusting only slips to a side, so it doesn't blur a print" {
+  var room = slotted_kitchen()
+  pour(edit room, :sugar, from_center(15, 0), 24)
+  expect Way.all[4..].all(way => not room.slip(from_center(15, 0), way))
+
+  pour(edit room, :sugar, from_center(15, 0), 1)
+  expect room.slip(from_center(15, 0), :near_right)
+}
+
+test "a heap on the paper doesn't hop over the thinnest slit" {
+  var room = slotted_kitchen()
+  for y in -9..=9 { room.cut(cell(1, y), 0) }
+  pour(edit room, :sugar, from_center(0, 0), 500)
+  expect Way.all.all(way => room.slip_on_stencil(cell(0, 0), way) == (way.step.x <= 0))
 }
 
 test "a grain holds at its grip, and one degree more slides it" {

@@ -1,4 +1,7 @@
 // Small kitchens whose answers can be worked out by hand.
+import math { tau }
+import shading { direction }
+import ../motion/places { cell_of }
 import ./cake { Cake, Crumb }
 import ./grid { Cell }
 import ./kitchen { Drift, Hold, Kitchen }
@@ -22,4 +25,17 @@ pub fn from_center(x: Int, y: Int) -> Cell { cake.center.plus(Cell { x, y }) }
 
 pub fn pour(edit room: Kitchen, powder: Powder, above: Cell, grains: Int) {
   for _ in 0..grains { expect room.sift(powder, above, Drift {}) }
+}
+
+// A heap's shortest reach from the origin, as a share of its longest, over sixteen directions.
+pub fn roundness(is_heaped: fn(Cell) -> Bool) -> F32 {
+  var shortest: F32 = 1000, longest: F32 = 0
+  for turn in 0..16 {
+    var reach: F32 = 0
+    while is_heaped(cell_of(direction(F32(turn) * tau / 16) * reach)) { reach += 0.5 }
+    (shortest, longest) = (min(shortest, reach), max(longest, reach))
+  }
+
+  expect shortest > 20
+  shortest / longest
 }

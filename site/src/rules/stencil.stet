@@ -1,6 +1,6 @@
 // A round sheet of paper with holes in it, and the powder that has gathered on top. Its cells are
 // counted from its own center.
-import ./grid { Cell, Grid, cell }
+import ./grid { Cell, Grid, Way, cell }
 import ./piles { Piles }
 import ./powder { Powder }
 
@@ -31,6 +31,27 @@ pub fn Stencil.new(margin_at: fn(Cell) -> Margin) -> Stencil {
 
 pub fn Stencil.is_solid(self, at: Cell) -> Bool {
   cells.has(at) and @margins[cells.index_of(at)] > 0
+}
+
+// The paper is whole from this cell to the one that's this way from it.
+pub fn Stencil.is_solid_along(self, from: Cell, way: Way) -> Bool {
+  // Nothing slips into a hole, or hops over one.
+  claim if result {
+    every step in 0..=2 {
+      step > from.steps_to(from.plus(way.step)) or @is_solid(from.toward(from.plus(way.step), step))
+    }
+  }
+
+  claim if way is :left | :right | :far | :near {
+    result == (@is_solid(from) and @is_solid(from.plus(way.step)))
+  }
+
+  (x, y) = (from.x + way.step.x.clamp(-1, 1), from.y + way.step.y.clamp(-1, 1))
+  @is_solid(from)
+    and @is_solid(from.plus(way.step))
+    and @is_solid(cell(x, from.y))
+    and @is_solid(cell(from.x, y))
+    and @is_solid(cell(x, y))
 }
 
 pub fn Stencil.pile(self, at: Cell) -> read List<Powder> { @load.grains[cells.index_of(at)] }
