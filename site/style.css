@@ -34,6 +34,8 @@ main > .alert { position: fixed; top: 45%; left: 50%; translate: -50%; }
 .tall { flex-direction: column; gap: 0.25rem; min-width: 3.9rem; height: 3.5rem; padding: 0 0.5rem; font-size: 0.75rem; white-space: nowrap; }
 .tall[aria-pressed="true"] { background: #ffffff21; box-shadow: inset 0 0 0 1px #ffffff55; }
 .tall svg, .tall .swatch { width: 1.3rem; height: 1.3rem; }
+label.tall { display: flex; align-items: center; justify-content: center; font-weight: 500; cursor: pointer; }
+label.tall input { margin: 0.15rem 0; }
 .baker { width: 10.5rem; }
 
 .swatch { display: block; border-radius: 50%; box-shadow: 0 0 0 1px #ffffff50; }
@@ -75,6 +77,7 @@ main > .alert { position: fixed; top: 45%; left: 50%; translate: -50%; }
   .heading .muted { display: none; }
   .controls { gap: 0 0.6rem; padding: 0.25rem; }
   .tall { min-width: 3.4rem; height: 2.8rem; gap: 0.1rem; padding: 0 0.35rem; font-size: 0.68rem; }
+  .tools .tall { min-width: 2.9rem; padding: 0 0.2rem; }
   .sliders { gap: 0.6rem; }
   .tools, .errands { order: -1; }
   .sliders label { width: 5.5rem; }

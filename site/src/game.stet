@@ -15,6 +15,7 @@ pub type Request =
   | press
   | release
   | choose(Tool)
+  | toggle_repeat
   | hold_at_height(Int)
   | hold_at_tilt(Int)
   | run(Errand)
@@ -83,6 +84,7 @@ pub fn Game.handle(edit self, request: Request) {
     :press => @visitor.press(edit @world, edit @baker, @view)
     :release => @visitor.release(edit @world, edit @baker)
     :choose(tool) => @visitor.choose(tool)
+    :toggle_repeat => @visitor.is_repeating = not @visitor.is_repeating
     :hold_at_height(raise) => @hold_at_height(F32(raise))
     :hold_at_tilt(tilt) => @hold_at_tilt(F32(tilt))
     :run(errand) => @run(errand)

@@ -6,7 +6,7 @@ import ./rules/grid { Grid, cell }
 import ./rules/kitchen { Hold, supply, table_cells }
 import ./rules/piles { Piles }
 import ./rules/powder { Powder }
-import ./rules/samples { roundness }
+import ./rules/samples { holes_in, roundness }
 
 fn Game.run_for(edit self, steps: Int) {
   for _ in 0..steps { @step() }
@@ -183,6 +183,42 @@ test "a cut goes all the way to where the knife is let go, even within the same 
   expect not game.world.room.stencil.is_solid(cell(78, 0))
 }
 
+test "a knife that's held still makes one round hole with Repeat off, and twelve with it on" {
+  var game = ready_to_cut()
+  is_repeating = each(false, true)
+  if not is_repeating { game.handle(:toggle_repeat) }
+  game.point_on_board(vec2(97, 26))
+  game.handle(:press)
+  game.run_for(60)
+  game.handle(:release)
+
+  holes = holes_in(game.world.room.stencil)
+  expect holes.size == if is_repeating { 12 } else { 1 }
+  hole = holes.first_where(cells => cells.has(cell(97, 26))) else panic("no hole under the knife")
+  expect hole.size > 190 and hole.all(at => at.minus(cell(97, 26)).is_within(9))
+}
+
+test "with Repeat off, a scrap still drops out, and only there" {
+  var game = ready_to_cut()
+  game.handle(:toggle_repeat)
+  game.point_on_board(vec2(40, 10))
+  game.handle(:press)
+  for at in [vec2(80, 10), vec2(60, 50), vec2(40, 10)] { game.point_on_board(at) }
+  game.handle(:release)
+  paper = game.world.room.stencil
+  expect not paper.is_solid(cell(60, 24)) and holes_in(paper).size == 1
+}
+
+test "Repeat doesn't change the baker's cutting, or take over from the baker" {
+  var game = Game(1), undisturbed = Game(1)
+  game.handle(:toggle_repeat)
+  expect game.baker.is_on_duty
+  game.run_errand(:new_stencil(:hearts))
+  undisturbed.run_errand(:new_stencil(:hearts))
+  is_cut_alike = game.world.room.stencil.margins == undisturbed.world.room.stencil.margins
+  expect is_cut_alike
+}
+
 test "a stencil that's flicked to the board goes there" {
   var game = loaded()
   for request in [Request.choose(:hand), :press] { game.handle(request) }
@@ -339,6 +375,7 @@ test "whatever the visitor does in the middle of whatever the baker does, every 
       :release,
       :point(none),
       :toggle_baker,
+      :toggle_repeat,
       :choose(luck.pick([Tool.knife, :hand, :sieve(:sugar), :sieve(:matcha)])),
       :hold_at_tilt(luck.below(27)),
       :hold_at_height(luck.below(51)),

@@ -35,12 +35,14 @@ const widest_offset: F32 = 70
 type Grasp = nothing | shaking | cutting(Nick) | carrying(seen: Vec2, at: Vec2)
 
 // `powder` is the last one that was chosen, even if another tool has been taken since.
+// `is_repeating` says whether the knife's cuts are mirrored and repeated.
 // `pointer` is a point of the picture. `raise` is how high the visitor likes the stencil held.
 // A press last had the sieve over `spot`. After a tap it shakes there for `shakes_left` more steps.
 pub type Visitor {
   pub readonly tool: Tool = :sieve(:sugar),
   pub readonly powder: Powder = :sugar,
   pub raise: F32 = 0,
+  pub is_repeating: Bool = true,
   pointer: Vec2? = none,
   grasp: Grasp = :nothing,
   spot: Vec2 = Vec2.zero(),
@@ -171,7 +173,8 @@ fn Visitor.cut_to(edit self, edit world: World, at: Vec2, widening: F32 = 0) {
   moved = (at - from.at).length()
   radius = mix(min(from.radius + widening, largest_hole), slit_radius, min(moved * 0.1, 1))
   to = Nick { at, radius }
-  world.cut(Stroke { from, to, repeats: world.folds })
+  repeats = if @is_repeating { world.folds } else { 1 }
+  world.cut(Stroke { from, to, repeats, is_mirrored: @is_repeating })
   @grasp = :cutting(to)
 }
 

@@ -15,6 +15,7 @@ pub const commands: List<Command<Request>> = [
   Command { id: :choose(:sieve(:cocoa)), label: "Take the cocoa", keys: "3" },
   Command { id: :choose(:sieve(:matcha)), label: "Take the matcha", keys: "4" },
   Command { id: :choose(:knife), label: "Take the knife", keys: "k" },
+  Command { id: :toggle_repeat, label: "Repeat the knife's cuts, or don't", keys: "r" },
   Command { id: :choose(:hand), label: "Move the stencil by hand", keys: "h" },
   Command { id: :run(:dust_all_over), label: "Dust all over", keys: "d" },
   Command { id: :run(:lift_or_lay), label: "Lay the stencil on, or lift it off", keys: "l" },
@@ -57,6 +58,15 @@ view Tools() {
     <ToolButton tool={:knife} label="Knife" tip="Cut your own lace">
       <Icon name={icons.slice}/>
     </ToolButton>
+    <label class="tall" data-tip="Mirror and repeat the knife's cuts">
+      <input
+        type="checkbox"
+        role="switch"
+        checked={session.latest.is_repeating}
+        on.change={send(:toggle_repeat)}
+      />
+      <span>"Repeat"</span>
+    </label>
     <ToolButton tool={:hand} label="Hand" tip="Carry the stencil">
       <Icon name={icons.hand}/>
     </ToolButton>

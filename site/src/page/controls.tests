@@ -112,6 +112,23 @@ test "the knife follows the pointer, and cuts holes that show the board" {
   expect handle.r > handle.g + 70 and handle.r > handle.b + 70
 }
 
+test "Repeat starts on, and once it's off the knife cuts only where it is" {
+  set_time_limit(240s)
+  tab = open_kitchen()
+  tab.click("New stencil")
+  tab.click("Blank paper")
+  wait_for_errand(tab)
+  expect tab.is_checked("Repeat")
+  tab.click("Repeat")
+  hold_over(tab, vec3(176 + 80, 24, 4), 2s)
+  [hole, opposite] = look(tab, [vec3(176 + 76, 28, 4), vec3(176 - 76, 28, 4)]) else never
+  expect not tab.is_checked("Repeat") and is_wood(hole) and is_paper(opposite)
+
+  tab.press_in("Repeat", "r")
+  wait(200ms)
+  expect tab.is_checked("Repeat")
+}
+
 test "a gentle lift is clean, and the load ends up on the board until it's swept" {
   set_time_limit(960s)
   tab = open_kitchen()

@@ -21,6 +21,7 @@ pub data Readout {
   waiting: Int = 0,
   grains: List<Int> = [0, 0, 0, 0, 0],
   tool: Tool = :sieve(:sugar),
+  is_repeating: Bool = true,
   is_baker_on_duty: Bool = true,
   will_be_on_cake: Bool = false,
   height: Int = 0,
@@ -36,6 +37,7 @@ pub fn Readout.of(game: Game) -> Readout {
     waiting: game.baker.waiting.size,
     grains: ledger(room),
     tool: game.visitor.tool,
+    is_repeating: game.visitor.is_repeating,
     is_baker_on_duty: game.baker.is_on_duty,
     will_be_on_cake: game.baker.leaves_paper_on_cake(game.world),
     height: round(height_to_show(game)).to_int_clamped(),

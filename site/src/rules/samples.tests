@@ -3,10 +3,10 @@ import math { tau }
 import shading { direction }
 import ../motion/places { cell_of }
 import ./cake { Cake, Crumb }
-import ./grid { Cell }
+import ./grid { Cell, Way }
 import ./kitchen { Drift, Hold, Kitchen }
 import ./powder { Powder }
-import ./stencil
+import ./stencil { Stencil }
 
 pub const cake_height = 400
 
@@ -38,4 +38,34 @@ pub fn roundness(is_heaped: fn(Cell) -> Bool) -> F32 {
 
   expect shortest > 20
   shortest / longest
+}
+
+// The patches of these cells of the sheet that touch along a side, or at a corner too if that counts.
+pub fn patches(is_in: fn(Cell) -> Bool, corners_count: Bool = false) -> List<List<Cell>> {
+  steps = Way.all[..if corners_count { 8 } else { 4 }].map(way => way.step)
+  var left = List.filled_by(stencil.cells.size(), index => is_in(stencil.cells.cell_at(index)))
+  var found = List<List<Cell>>()
+  for index in 0..left.size {
+    if not replace(edit left[index], false) { continue }
+    var patch: List<Cell> = [stencil.cells.cell_at(index)], visited = 0
+    while visited < patch.size {
+      for step in steps {
+        next = patch[visited].plus(step)
+        if stencil.cells.has(next) and replace(edit left[stencil.cells.index_of(next)], false) {
+          patch.push(next)
+        }
+      }
+
+      visited += 1
+    }
+
+    found.push(patch)
+  }
+
+  found
+}
+
+// Each hole that's inside the rim.
+pub fn holes_in(paper: Stencil) -> List<List<Cell>> {
+  patches(at => at.is_within(140) and not paper.is_solid(at), corners_count: true)
 }
