@@ -15,7 +15,17 @@ const widest_margin: F32 = 2
 // A place on the paper, and half the width of the cut there.
 pub data Nick { at: Vec2, radius: F32 }
 
-pub data Stroke { from: Nick, to: Nick, repeats: Int, is_mirrored: Bool = true }
+// A strip of paper that the knife skips. It has the shape that a cut between these would.
+pub data Bridge { from: Nick, to: Nick }
+
+// The bridges stay where they are, and aren't repeated.
+pub data Stroke {
+  from: Nick,
+  to: Nick,
+  repeats: Int,
+  is_mirrored: Bool = true,
+  bridges: List<Bridge> = [],
+}
 
 fn margin_of(distance: F32) -> Margin {
   sixteenths = distance.clamp(-widest_margin, widest_margin) * F32(margin_per_cell)
@@ -30,33 +40,47 @@ pub fn blank_margin(at: Cell) -> Margin {
 }
 
 pub fn cut(edit room: Kitchen, stroke: Stroke) {
+  follow(stroke, (at, margin) => room.cut(at, margin))
+}
+
+// Tells `trim` how close the stroke comes to each cell that's near it.
+pub fn follow(stroke: Stroke, trim: fn(Cell, Margin)) {
   for repeat in 0..stroke.repeats {
     turn = direction(F32(repeat) * tau / F32(stroke.repeats))
     for side in 0..(if stroke.is_mirrored { 2 } else { 1 }) {
       flip = vec2(1, 1 - 2 * F32(side))
       cut_between(
-        edit room,
         Nick { ..stroke.from, at: (stroke.from.at * flip).rotate(turn) },
         Nick { ..stroke.to, at: (stroke.to.at * flip).rotate(turn) },
+        stroke.bridges,
+        trim,
       )
     }
   }
 }
 
-fn cut_between(edit room: Kitchen, from: Nick, to: Nick) {
+fn cut_between(from: Nick, to: Nick, bridges: [Bridge], trim: fn(Cell, Margin)) {
   padding = max(from.radius, to.radius) + widest_margin
   low = cell_of((from.at.min(to.at) - padding).max(vec2(-knife_reach, -knife_reach) - 2))
   high = cell_of((from.at.max(to.at) + padding).min(vec2(knife_reach, knife_reach) + 2))
-  path = to.at - from.at
   for y in low.y..=high.y {
     for x in low.x..=high.x {
       at = point_of(cell(x, y))
-      along = saturate((at - from.at).dot(path) / max(path.length_squared(), 0.001))
-      distance = (at - from.at - path * along).length() - mix(from.radius, to.radius, along)
+      var distance = distance_outside(from, to, at)
       if distance >= widest_margin { continue }
-      room.cut(cell(x, y), margin_of(max(distance, at.length() - knife_reach)))
+      for bridge in bridges {
+        distance = max(distance, -distance_outside(bridge.from, bridge.to, at))
+      }
+
+      trim(cell(x, y), margin_of(max(distance, at.length() - knife_reach)))
     }
   }
+}
+
+fn distance_outside(from: Nick, to: Nick, at: Vec2) -> F32 {
+  path = to.at - from.at
+  along = saturate((at - from.at).dot(path) / max(path.length_squared(), 0.001))
+  (at - from.at - path * along).length() - mix(from.radius, to.radius, along)
 }
 
 // Lets any scrap that's been cut all the way around drop out.

@@ -3,7 +3,7 @@ import math { tau }
 import shading { direction }
 import ../motion/places { cell_of }
 import ./cake { Cake, Crumb }
-import ./grid { Cell, Way }
+import ./grid { Cell, Grid, Way }
 import ./kitchen { Drift, Hold, Kitchen }
 import ./powder { Powder }
 import ./stencil { Stencil }
@@ -40,18 +40,18 @@ pub fn roundness(is_heaped: fn(Cell) -> Bool) -> F32 {
   shortest / longest
 }
 
-// The patches of these cells of the sheet that touch along a side, or at a corner too if that counts.
-pub fn patches(is_in: fn(Cell) -> Bool, corners_count: Bool = false) -> List<List<Cell>> {
+// The patches of these cells that touch along a side, or at a corner too if that counts.
+pub fn patches(cells: Grid, is_in: fn(Cell) -> Bool, corners_count: Bool = false) -> List<List<Cell>> {
   steps = Way.all[..if corners_count { 8 } else { 4 }].map(way => way.step)
-  var left = List.filled_by(stencil.cells.size(), index => is_in(stencil.cells.cell_at(index)))
+  var left = List.filled_by(cells.size(), index => is_in(cells.cell_at(index)))
   var found = List<List<Cell>>()
   for index in 0..left.size {
     if not replace(edit left[index], false) { continue }
-    var patch: List<Cell> = [stencil.cells.cell_at(index)], visited = 0
+    var patch: List<Cell> = [cells.cell_at(index)], visited = 0
     while visited < patch.size {
       for step in steps {
         next = patch[visited].plus(step)
-        if stencil.cells.has(next) and replace(edit left[stencil.cells.index_of(next)], false) {
+        if cells.has(next) and replace(edit left[cells.index_of(next)], false) {
           patch.push(next)
         }
       }
@@ -67,5 +67,5 @@ pub fn patches(is_in: fn(Cell) -> Bool, corners_count: Bool = false) -> List<Lis
 
 // Each hole that's inside the rim.
 pub fn holes_in(paper: Stencil) -> List<List<Cell>> {
-  patches(at => at.is_within(140) and not paper.is_solid(at), corners_count: true)
+  patches(stencil.cells, at => at.is_within(140) and not paper.is_solid(at), corners_count: true)
 }
