@@ -4,6 +4,7 @@ import ./baking/baker { Baker, Job }
 import ./baking/chores { Chore, careful_tilt, downhill }
 import ./baking/lace { Pattern }
 import ./baking/recipes
+import ./baking/words { Words }
 import ./picture/view { View }
 import ./rules/kitchen { Kitchen }
 import ./visitor { Tool, Visitor }
@@ -21,7 +22,13 @@ pub type Request =
   | run(Errand)
   | toggle_baker
 
-pub type Errand = dust_all_over | lift_or_lay | new_stencil(Pattern) | sweep | new_cake
+pub type Errand =
+  | dust_all_over
+  | lift_or_lay
+  | new_stencil(Pattern)
+  | write(Words)
+  | sweep
+  | new_cake
 
 pub type Game {
   pub world: World,
@@ -128,6 +135,7 @@ fn Game.job_for(self, errand: Errand) -> Job {
     :dust_all_over => :dust(@visitor.powder)
     :lift_or_lay => if @baker.leaves_paper_on_cake(@world) { :lift_off } else { :lay_on }
     :new_stencil(pattern) => :new_stencil(pattern)
+    :write(words) => :write(words, @view.facing())
     :sweep => :sweep
     :new_cake => :new_cake
   }
@@ -162,6 +170,8 @@ fn Game.chores_for(edit self, job: Job) -> List<Chore> {
     :new_stencil(:blank) => take_off + [:fetch_paper]
     :new_stencil(pattern) =>
       take_off + recipes.new_stencil(pattern, @world.folds, edit @world.dice) + lay
+    :write(words, facing) =>
+      take_off + [:fetch_paper, :write(words.message, words.strokes(facing, @world.folds))] + lay
     :sweep => [:sweep]
     :new_cake =>
       take_off + recipes.new_cake(@world.bake.flavor.next(), recipes.pick_folds(edit @world.dice))

@@ -1,12 +1,13 @@
 import shading { Vec3, vec3 }
+import ./baking/message { Message }
 import ./motion/dice { Dice }
 import ./motion/places { board_center, cell_of, point_of }
 import ./page/readout { Readout }
-import ./rules/grid { Grid, cell }
+import ./rules/grid { Cell, Grid, cell }
 import ./rules/kitchen { Hold, supply, table_cells }
 import ./rules/piles { Piles }
 import ./rules/powder { Powder }
-import ./rules/samples { holes_in, roundness }
+import ./rules/samples { holes_in, patches, roundness }
 
 fn Game.run_for(edit self, steps: Int) {
   for _ in 0..steps { @step() }
@@ -458,6 +459,7 @@ fn any_errand(edit luck: Dice) -> Errand {
     :lift_or_lay,
     :new_stencil(:blank),
     :new_stencil(luck.pick(Pattern.all)),
+    writing(luck.pick(["Ana", "Bob\n80"])),
     :sweep,
     :new_cake,
   ])
@@ -760,4 +762,51 @@ test "a stencil is laid at the height that was chosen beforehand" {
   game.run_errand(each(Errand.lift_or_lay, :new_stencil(:blossom)))
   game.run_for(120)
   expect game.world.room.hold == Hold { center: cell(-168, 24), height: (61 + raise) * 8 }
+}
+
+// ## Words
+
+fn writing(typed: Str, has_border: Bool = true) -> Errand {
+  :write(Words { message: Message.read(typed) catch _ { panic("not a message") }, has_border })
+}
+
+// The depth of powder on the cake, at a place that's measured from its center.
+fn Game.depth_at(self, at: Cell) -> Int { @world.room.pile(at.plus(cell(-168, 24))).size }
+
+test "a message is printed cleanly, clear of the fruit, and upright in either window" {
+  set_time_limit(120s)
+  var game = stopped()
+  game.view = View(each(vec2(1280, 800), vec2(390, 800)))
+  for errand in [writing("Happy\nbirthday\nAna", has_border: false), :dust_all_over, :lift_or_lay] {
+    game.handle(:run(errand))
+  }
+
+  // It goes by the window in which it was asked for.
+  seen_in = replace(edit game.view, View(vec2(900, 900)))
+  game.finish(errands: 3)
+  expect game.world.take_verdict() == some(:crisp) and game.world.room.dissolved.total() == 0
+  holes = holes_in(game.world.room.stencil).flat_map(hole => hole)
+  expect holes.all(at => at.is_within(82))
+  expect holes.count(at => game.depth_at(at) > 0) > holes.size * 99 / 100
+
+  // On the screen, HAPPY is above and is wider than ANA, and the foot of BIRTHDAY's B is farther
+  // out than its Y's.
+  seen = holes.map(at => seen_in.project(Vec3.of(point_of(at), 0)))
+  expect seen.any(at => at.y < -15 and at.x < -50) and not seen.any(at => at.y > 15 and at.x < -50)
+  expect seen.any(at => at.x < -75 and at.y > 5) and not seen.any(at => at.x > 75 and at.y > 5)
+}
+
+test "all eight middles of BOB 80 stay paper, and leave bare spots on the cake" {
+  set_time_limit(120s)
+  var game = stopped()
+  for errand in [writing("BOB 80"), :dust_all_over, :lift_or_lay] { game.run_errand(errand) }
+
+  // With its bridges' gaps closed, each middle is a patch of its own.
+  paper = game.world.room.stencil
+  middles = patches(Grid.around(cell(0, 0), 60 + 24), at => {
+    at.is_within(84) and [-1, 0, 1].all(x => paper.is_solid(at.plus(cell(x, 0))))
+  }).filter(patch => patch.size < 1000 and patch.size > 20)
+
+  expect middles.size == 8
+  expect middles.all(middle => middle.count(at => game.depth_at(at) == 0) > middle.size * 3 / 4)
 }

@@ -5,12 +5,14 @@ import ../rules/powder { Powder }
 import ../world { World }
 import ./bake { Flavor }
 import ./chores { Chore, careful_tilt }
+import ./facing { Facing }
 import ./lace { Pattern }
 import ./recipes
+import ./words { Words }
 
 // An errand, as it was meant when it was asked for. Its chores aren't planned until its turn comes,
 // since they depend on the cake and the height at that time.
-pub type Job = dust(Powder) | lay_on | lift_off | new_stencil(Pattern) | sweep | new_cake
+pub type Job = dust(Powder) | lay_on | lift_off | new_stencil(Pattern) | write(Words, Facing) | sweep | new_cake
 
 // `steps` is how long the first of the chores has taken so far.
 pub type Baker {
@@ -88,7 +90,7 @@ pub fn Baker.leaves_paper_on_cake(self, world: World) -> Bool {
   for job in reverse @waiting {
     match job {
       :lift_off | :new_stencil(:blank) | :new_cake => return false
-      :lay_on | :new_stencil(_) => return true
+      :lay_on | :new_stencil(_) | :write(_, _) => return true
       :dust(_) | :sweep => {}
     }
   }

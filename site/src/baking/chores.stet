@@ -10,6 +10,7 @@ import ../world { World }
 import ./bake { Flavor }
 import ./cutting { Stroke }
 import ./lace { Pattern }
+import ./message { Message }
 
 // The part of the cake between two distances from its center.
 pub data Zone { from: F32, to: F32 }
@@ -17,6 +18,7 @@ pub data Zone { from: F32, to: F32 }
 pub type Chore =
   | fetch_paper
   | cut(Pattern, List<Stroke>)
+  | write(Message, List<Stroke>)
   | lay(raise: F32)
   | sift(Powder, Zone)
   | lift(tilt: F32)
@@ -39,10 +41,14 @@ pub const downhill = vec2(0.6, 0.8)
 const spiral_gap: F32 = 22
 const dusting_depth: F32 = 8.5
 
+// Words have many more strokes than lace, so they're cut several at once, in this many turns at most.
+const writing_turns = 100
+
 pub fn Chore.title(self, world: World) -> Text {
   match self {
     :fetch_paper => "Taking a new sheet"
     :cut(pattern, _) => "Cutting a stencil: {pattern.title.lower_ascii()}"
+    :write(_, _) => "Cutting a stencil: words"
     :lay(raise) if raise > 20 => "Holding the stencil high, for a soft print"
     :lay(_) => "Laying the stencil on the cake"
     :sift(powder, _) => "Sifting {powder.title.lower_ascii()}"
@@ -57,7 +63,7 @@ pub fn Chore.title(self, world: World) -> Text {
 
 pub fn Chore.handles_paper(self) -> Bool {
   match self {
-    :fetch_paper | :cut(_, _) | :lay(_) | :lift(_) | :carry_off | :tip => true
+    :fetch_paper | :cut(_, _) | :write(_, _) | :lay(_) | :lift(_) | :carry_off | :tip => true
     :sift(_, _) | :admire(_) | :sweep | :serve(_, _) => false
   }
 }
@@ -68,6 +74,7 @@ pub fn Chore.work(self, edit world: World, step: Int) -> Bool {
   match self {
     :fetch_paper => fetch_paper(edit world)
     :cut(_, strokes) => cut(edit world, strokes, step)
+    :write(_, strokes) => cut(edit world, strokes, step, at_once: strokes.size.ceil_div(writing_turns))
     :lay(raise) => carry(edit world, Pose { at: bake.center, raise })
     :sift(powder, zone) => sift(edit world, powder, zone, step)
     :lift(tilt) => lift(edit world, tilt, seconds)
@@ -88,15 +95,17 @@ fn fetch_paper(edit world: World) -> Bool {
   world.take_new_sheet()
 }
 
-fn cut(edit world: World, strokes: [Stroke], step: Int) -> Bool {
+fn cut(edit world: World, strokes: [Stroke], step: Int, at_once: Int = 1) -> Bool {
   pause = 20
   if step < pause { return false }
-  stroke = strokes.get((step - pause) / 2) else {
+  first = (step - pause) / 2 * at_once
+  if first >= strokes.size {
     world.put_knife_down()
     return true
   }
 
-  if step % 2 == 0 { world.cut(stroke) }
+  if step % 2 == 1 { return false }
+  for stroke in strokes[first..min(first + at_once, strokes.size)] { world.cut(stroke) }
   false
 }
 

@@ -25,6 +25,20 @@ pub fn design(pattern: Pattern, folds: Int, edit dice: Dice) -> List<Stroke> {
     :blank => return []
   }
 
+  with_eyelets(bands)
+}
+
+// A ring of lace that leaves the middle free for words. It's always the same, so that it can be
+// shown before it's cut.
+pub fn border(folds: Int) -> List<Stroke> {
+  with_eyelets([
+    ring(:beads, 88, 92.2, folds * 10),
+    ring(:fans, 96, 120, folds * 2),
+    ring(:hearts, 116, 128, folds * 2, shift: 0.5),
+  ])
+}
+
+fn with_eyelets(bands: List<Ring>) -> List<Stroke> {
   eyelets = ring(:beads, 132, 137, 48, shift: 0.5)
   (bands + [eyelets]).flat_map(((motif, band)) => strokes_of(motif, band))
 }

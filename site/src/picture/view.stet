@@ -1,6 +1,7 @@
 // How the flat table is shown. It's seen from a little in front, so a thing that's held higher is
 // drawn farther up the picture. A tall window looks along the table instead of across it.
 import shading { Camera2d, Quad, Vec2, Vec3, smoothstep, vec2 }
+import ../baking/facing { Facing }
 
 // A step toward the viewer goes this far down the picture, and a step upward goes this far up it.
 pub const depth_scale: F32 = 0.8
@@ -21,6 +22,8 @@ pub fn View.new(pixels: Vec2) -> View {
   size = pixels * pixel
   View { camera: Camera2d { top_left: middle - size / 2, size }, right, near, pixel }
 }
+
+pub fn View.facing(self) -> Facing { if @near.y > 0 { :wide } else { :tall } }
 
 pub fn View.project(self, at: Vec3) -> Vec2 {
   vec2(at.xy().dot(@right), at.xy().dot(@near) * depth_scale - at.z * height_scale)
