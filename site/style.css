@@ -11,9 +11,9 @@ main { position: fixed; inset: 0; display: grid; grid-template: minmax(0, 1fr) a
 .picture { grid-area: 1 / 1; position: relative; overflow: hidden; }
 .ring { position: absolute; width: 1.1rem; height: 1.1rem; translate: -50% -50%; border: 2px solid #fff; border-radius: 50%; box-shadow: 0 0 0 1.5px #0b1a20, inset 0 0 0 1.5px #0b1a20; pointer-events: none; }
 
-canvas { position: absolute; width: 100%; height: 100%; outline-offset: -2px; touch-action: none; cursor: crosshair; }
-canvas.holding-paper { cursor: grab; }
-canvas.holding-paper:active { cursor: grabbing; }
+.picture canvas { position: absolute; width: 100%; height: 100%; outline-offset: -2px; touch-action: none; cursor: crosshair; }
+.picture canvas.holding-paper { cursor: grab; }
+.picture canvas.holding-paper:active { cursor: grabbing; }
 
 main > .alert { position: fixed; top: 45%; left: 50%; translate: -50%; }
 .toasts { --toasts-inset: 0.5rem 0.5rem auto auto; }
@@ -54,6 +54,17 @@ label.tall input { margin: 0.15rem 0; }
 .gauge .swatch { position: absolute; top: 50%; width: 7px; height: 7px; translate: -50% -50%; transition: scale 0.15s; }
 .gauge .sliding { scale: 1.6; }
 
+/* A sheet's holes show chocolate. */
+.sheet { flex: none; background: radial-gradient(closest-side, #3a2118 92%, transparent 0); }
+
+.words { width: 38rem; }
+.words form { display: grid; grid-template: auto 1fr auto auto / minmax(0, 1fr) 17rem; gap: 0.5rem 1.2rem; }
+.words form > *, .words p { grid-column: 1; margin: 0; }
+.words form > .sheet { grid-area: 1 / 2 / 4; width: 100%; }
+.words form > footer { grid-column: 1 / -1; }
+.words textarea { min-height: 5.9rem; font-size: 1.1rem; text-align: center; resize: none; }
+.words .refusal { min-height: 3em; font-size: 0.85rem; overflow-wrap: anywhere; }
+
 /* On a small laptop, the controls close up to stay in one row. */
 @media (max-width: 85rem) {
   .controls { column-gap: 0.9rem; }
@@ -82,4 +93,9 @@ label.tall input { margin: 0.15rem 0; }
   .tools, .errands { order: -1; }
   .sliders label { width: 5.5rem; }
   .baker { width: 8.2rem; padding: 0; font-size: 0.8rem; }
+}
+
+@media (max-width: 40rem) {
+  .words form { grid-template: none / minmax(0, 1fr); }
+  .words form > .sheet { grid-area: auto; justify-self: center; width: 14rem; }
 }

@@ -8,6 +8,7 @@ import ./page/canvas { Picture }
 import ./page/controls { Controls, commands }
 import ./page/heading { Heading }
 import ./page/session { send }
+import ./page/words_box { WordsBox }
 import ./rules/kitchen { Kitchen }
 
 // A new kitchen would start its count outside the rules, so only a new game may make one.
@@ -18,20 +19,27 @@ claim never uses Kitchen.change_cake except [Game.step]
 
 view Page() {
   var keys = shortcuts.Listener()
+  var shows_words = false
   var shows_help = false
 
   <main
     class="dark"
     on.keydown={
-      if @keys.press(event, commands) is some(request) and not event.repeat { send(request) }
+      shortcut = @keys.press(event, commands) else return
+      if event.repeat { return }
+      match shortcut {
+        :ask(request) => send(request)
+        :open_words => @shows_words = true
+      }
     }
   >
     <Heading/>
     <Picture/>
-    <Controls on.help={@shows_help = true}/>
+    <Controls on.words={@shows_words = true} on.help={@shows_help = true}/>
     if session.has_gpu == false {
       <p class="alert" role="alert">"This page needs a browser with WebGPU."</p>
     }
+    if @shows_words { <WordsBox on.close={@shows_words = false}/> }
     if @shows_help { <Help on.close={@shows_help = false}/> }
     <toasts.ToastList/>
     <tooltips.Tooltips/>

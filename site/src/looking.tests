@@ -1,6 +1,6 @@
-// Helpers for tests that open the page and look at its picture.
+// Helpers for tests that open the page, use it, and look at its picture.
 import shading { Vec2, Vec3, vec2 }
-import test_tabs { BrowserTab, TestColor, css, open_blank_tab, wait }
+import test_tabs { BrowserTab, TestColor, becomes_true, css, open_blank_tab, wait }
 import ./picture/view { View }
 
 // The GPU is drawn in software, so drawing stays off until a test wants to look.
@@ -13,6 +13,33 @@ pub fn open_kitchen(width: Int = 800, height: Int = 600) -> BrowserTab {
   tab.visit("/")
   wait(200ms)
   tab
+}
+
+pub fn point_at(tab: BrowserTab, place: Vec3) {
+  (x, y) = pixel_of(tab, place)
+  tab.point_at(css("canvas"), x, y)
+}
+
+pub fn status(tab: BrowserTab) -> Text { tab.texts(css("#status")).join("") }
+
+// The counts for the sieves, the stencil, the cake, the table and what's dissolved.
+pub fn ledger(tab: BrowserTab) -> List<Int> {
+  tab.texts(css(".ledger dd")).map(text => text.replace(",", "").to_int() else panic("not a count"))
+}
+
+pub fn wait_for_errand(tab: BrowserTab) {
+  wait(200ms)
+  expect becomes_true(
+    20s,
+    () => status(tab).starts_with("Press and") or status(tab).starts_with("Drag"),
+  )
+}
+
+pub fn hold_over(tab: BrowserTab, place: Vec3, time: Duration) {
+  point_at(tab, place)
+  tab.pointer_down()
+  wait(time)
+  tab.pointer_up()
 }
 
 // The colors in which these places are drawn.

@@ -12,7 +12,14 @@ import ./words { Words }
 
 // An errand, as it was meant when it was asked for. Its chores aren't planned until its turn comes,
 // since they depend on the cake and the height at that time.
-pub type Job = dust(Powder) | lay_on | lift_off | new_stencil(Pattern) | write(Words, Facing) | sweep | new_cake
+pub type Job =
+  | dust(Powder)
+  | lay_on
+  | lift_off
+  | new_stencil(Pattern)
+  | write(Words, Facing)
+  | sweep
+  | new_cake
 
 // `steps` is how long the first of the chores has taken so far.
 pub type Baker {

@@ -41,7 +41,8 @@ pub const downhill = vec2(0.6, 0.8)
 const spiral_gap: F32 = 22
 const dusting_depth: F32 = 8.5
 
-// Words have many more strokes than lace, so they're cut several at once, in this many turns at most.
+// Words have many more strokes than lace, so they're cut several at once, in this many turns at
+// most.
 const writing_turns = 100
 
 pub fn Chore.title(self, world: World) -> Text {
@@ -74,7 +75,8 @@ pub fn Chore.work(self, edit world: World, step: Int) -> Bool {
   match self {
     :fetch_paper => fetch_paper(edit world)
     :cut(_, strokes) => cut(edit world, strokes, step)
-    :write(_, strokes) => cut(edit world, strokes, step, at_once: strokes.size.ceil_div(writing_turns))
+    :write(_, strokes) =>
+      cut(edit world, strokes, step, at_once: strokes.size.ceil_div(writing_turns))
     :lay(raise) => carry(edit world, Pose { at: bake.center, raise })
     :sift(powder, zone) => sift(edit world, powder, zone, step)
     :lift(tilt) => lift(edit world, tilt, seconds)

@@ -5,6 +5,7 @@ import ./facing { Facing }
 import ./lace
 import ./letters { Letter, LetterSize }
 import ./message { Message }
+import ./sheet { Sheet }
 
 // No letter goes farther than this from the sheet's center, which clears the fruit.
 pub const reach: F32 = 82
@@ -16,8 +17,26 @@ pub data Words { message: Message, has_border: Bool }
 
 // `folds` is how many times the border repeats.
 pub fn Words.strokes(self, facing: Facing, folds: Int) -> List<Stroke> {
+  lettering(@message, facing) + if @has_border { lace.border(folds) } else { [] }
+}
+
+// The sheet before any words are on it.
+pub fn background(has_border: Bool, facing: Facing, folds: Int) -> Sheet {
+  var paper = Sheet(cutting.blank_margin)
+  if not has_border { return paper }
+  for stroke in lace.border(folds) { paper.cut(stroke, facing) }
+  paper
+}
+
+pub fn with_message(take background: Sheet, message: Message?) -> Sheet {
+  var paper = background
+  for stroke in lettering(message else return paper, :wide) { paper.cut(stroke, :wide) }
+  paper
+}
+
+fn lettering(message: Message, facing: Facing) -> List<Stroke> {
   var strokes = List<Stroke>()
-  for (letter, corner) in layout(@message, largest_fit(@message)) {
+  for (letter, corner) in layout(message, largest_fit(message)) {
     bridges = letter.bridges.map(bridge => Bridge {
       from: placed(bridge.from, corner, facing),
       to: placed(bridge.to, corner, facing),
@@ -34,7 +53,7 @@ pub fn Words.strokes(self, facing: Facing, folds: Int) -> List<Stroke> {
     }
   }
 
-  if @has_border { strokes + lace.border(folds) } else { strokes }
+  strokes
 }
 
 fn placed(nick: Nick, corner: Vec2, facing: Facing) -> Nick {

@@ -1,7 +1,6 @@
 import ../motion/dice { Dice }
 import ../motion/places { point_of }
 import ../rules/grid { Cell, cell }
-import ../rules/kitchen { Kitchen }
 import ../rules/samples { holes_in, slotted_kitchen }
 import ../rules/stencil { Stencil }
 import ./message { characters }
@@ -118,4 +117,14 @@ test "the border is outside the words, and repeats with the cake" {
   expect cut_cells(edged).filter(at => at.is_within(86)) == cut_cells(plain)
   expect holes_in(edged).count(hole => 87 < point_of(hole[0]).length() < 94) == 10 * folds
   expect cut_cells(edged).count(at => not at.is_within(86)) > 5000
+}
+
+test "the picture of a message has just the holes that will be cut, upright" {
+  (facing, has_border) = (each(Facing.all), each(true, false))
+  paper = written("Jo's\n40th!", facing: facing, has_border: has_border, folds: 7)
+  picture = with_message(background(has_border, facing, 7), Message.read("Jo's\n40th!"))
+  for index in 0..stencil.cells.size() {
+    at = stencil.cells.cell_at(index)
+    expect (picture.margin(facing.upright(at)) > 0) == paper.is_solid(at)
+  }
 }

@@ -9,26 +9,29 @@ import ../rules/powder { Powder }
 import ../visitor { Tool }
 import ./session { send }
 
-pub const commands: List<Command<Request>> = [
-  Command { id: :choose(:sieve(:sugar)), label: "Take the sugar", keys: "1" },
-  Command { id: :choose(:sieve(:raspberry)), label: "Take the raspberry", keys: "2" },
-  Command { id: :choose(:sieve(:cocoa)), label: "Take the cocoa", keys: "3" },
-  Command { id: :choose(:sieve(:matcha)), label: "Take the matcha", keys: "4" },
-  Command { id: :choose(:knife), label: "Take the knife", keys: "k" },
-  Command { id: :toggle_repeat, label: "Repeat the knife's cuts, or don't", keys: "r" },
-  Command { id: :choose(:hand), label: "Move the stencil by hand", keys: "h" },
-  Command { id: :run(:dust_all_over), label: "Dust all over", keys: "d" },
-  Command { id: :run(:lift_or_lay), label: "Lay the stencil on, or lift it off", keys: "l" },
-  Command { id: :run(:sweep), label: "Sweep the table", keys: "s" },
-  Command { id: :run(:new_cake), label: "Fetch a new cake", keys: "n" },
-  Command { id: :toggle_baker, label: "Start or stop the baker", keys: "b" },
+pub type Shortcut = ask(Request) | open_words
+
+pub const commands: List<Command<Shortcut>> = [
+  Command { id: :ask(:choose(:sieve(:sugar))), label: "Take the sugar", keys: "1" },
+  Command { id: :ask(:choose(:sieve(:raspberry))), label: "Take the raspberry", keys: "2" },
+  Command { id: :ask(:choose(:sieve(:cocoa))), label: "Take the cocoa", keys: "3" },
+  Command { id: :ask(:choose(:sieve(:matcha))), label: "Take the matcha", keys: "4" },
+  Command { id: :ask(:choose(:knife)), label: "Take the knife", keys: "k" },
+  Command { id: :ask(:toggle_repeat), label: "Repeat the knife's cuts, or don't", keys: "r" },
+  Command { id: :ask(:choose(:hand)), label: "Move the stencil by hand", keys: "h" },
+  Command { id: :open_words, label: "Cut some words", keys: "w" },
+  Command { id: :ask(:run(:dust_all_over)), label: "Dust all over", keys: "d" },
+  Command { id: :ask(:run(:lift_or_lay)), label: "Lay the stencil on, or lift it off", keys: "l" },
+  Command { id: :ask(:run(:sweep)), label: "Sweep the table", keys: "s" },
+  Command { id: :ask(:run(:new_cake)), label: "Fetch a new cake", keys: "n" },
+  Command { id: :ask(:toggle_baker), label: "Start or stop the baker", keys: "b" },
 ]
 
-pub view Controls(on.help) {
+pub view Controls(on.words, on.help) {
   <footer class="controls">
     <Tools/>
     <div class="sliders"><HeightSlider/><TiltSlider/></div>
-    <Errands/>
+    <Errands on.words={on.words()}/>
     <div class="group">
       <button class="primary baker" on.click={send(:toggle_baker)}>
         if session.latest.is_baker_on_duty {
@@ -125,7 +128,7 @@ view TiltSlider() {
   </label>
 }
 
-view Errands() {
+view Errands(on.words) {
   <div class="group errands">
     <menus.Menu class="ghost tall" popup_label="Patterns">
       view label() { <Icon name={icons.snowflake}/><span>"New stencil"</span> }
@@ -134,6 +137,7 @@ view Errands() {
           {pattern.title}
         </menus.MenuItem>
       }
+      <menus.MenuItem aria-keyshortcuts="w" on.click={on.words()}>"Words…"</menus.MenuItem>
     </menus.Menu>
     <button class="ghost tall" on.click={send(:run(:lift_or_lay))}>
       if session.latest.will_be_on_cake {

@@ -3,39 +3,13 @@ import shading { Vec2, Vec3, direction, vec2, vec3 }
 import test_tabs { BrowserTab, TestColor, becomes_true, css, role, wait }
 import ../looking {
   is_about, is_blue_paint, is_china, is_chocolate, is_green, is_paper, is_pink, is_sponge, is_sugar,
-  is_tinged_green, is_wood, look, open_kitchen, pixel_of,
+  is_tinged_green, is_wood, hold_over, ledger, look, open_kitchen, pixel_of, point_at, status,
+  wait_for_errand,
 }
 import ../motion/sieves { resting_place }
 import ../picture/view { View }
 
 with test_tabs
-
-fn point_at(tab: BrowserTab, place: Vec3) {
-  (x, y) = pixel_of(tab, place)
-  tab.point_at(css("canvas"), x, y)
-}
-
-fn status(tab: BrowserTab) -> Text { tab.texts(css("#status")).join("") }
-
-// The counts for the sieves, the stencil, the cake, the table and what's dissolved.
-fn ledger(tab: BrowserTab) -> List<Int> {
-  tab.texts(css(".ledger dd")).map(text => text.replace(",", "").to_int() else panic("not a count"))
-}
-
-fn wait_for_errand(tab: BrowserTab) {
-  wait(200ms)
-  expect becomes_true(
-    20s,
-    () => status(tab).starts_with("Press and") or status(tab).starts_with("Drag"),
-  )
-}
-
-fn hold_over(tab: BrowserTab, place: Vec3, time: Duration) {
-  point_at(tab, place)
-  tab.pointer_down()
-  wait(time)
-  tab.pointer_up()
-}
 
 // The sieve is in place before it's shaken, so it leaves no trail.
 fn look_while_sifting(tab: BrowserTab, aim: Vec3, places: [Vec3]) -> List<TestColor> {
@@ -366,6 +340,7 @@ test "no shortcut does anything when its key repeats" {
   tab = open_kitchen()
   for index, command in commands {
     tab.key_down(command.keys)
+    if command.id == :open_words { tab.click("Cancel") }
 
     // Undo whatever the key did. The baker calls off an errand, and the slider stops the baker.
     tab.click(css(".baker"))
@@ -376,6 +351,7 @@ test "no shortcut does anything when its key repeats" {
     tab.key_repeat(command.keys)
     wait(200ms)
     expect before.starts_with("Press and move") and status(tab) == before
+    expect tab.count(role(:dialog)) == 0
     tab.key_up(command.keys)
   }
 }

@@ -1,5 +1,6 @@
 // All that the page says in words and numbers, as one plain value.
 import shading { round }
+import ../baking/facing { Facing }
 import ../game { Game }
 import ../rules/kitchen { Kitchen }
 import ../rules/powder { Tally }
@@ -28,6 +29,8 @@ pub data Readout {
   tilt: Int = 0,
   wanted_tilt: Int = 0,
   can_tilt: Bool = true,
+  facing: Facing = :wide,
+  folds: Int = 6,
 }
 
 pub fn Readout.of(game: Game) -> Readout {
@@ -44,6 +47,8 @@ pub fn Readout.of(game: Game) -> Readout {
     tilt: room.hold.tilt,
     wanted_tilt: holder.goal.tilt(),
     can_tilt: not game.baker.has_paper_on_errand(),
+    facing: game.view.facing(),
+    folds: game.world.folds,
   }
 }
 

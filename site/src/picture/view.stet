@@ -23,7 +23,9 @@ pub fn View.new(pixels: Vec2) -> View {
   View { camera: Camera2d { top_left: middle - size / 2, size }, right, near, pixel }
 }
 
-pub fn View.facing(self) -> Facing { if @near.y > 0 { :wide } else { :tall } }
+pub fn View.facing(self) -> Facing {
+  if @near.y > 0 { :wide } else { :tall }
+}
 
 pub fn View.project(self, at: Vec3) -> Vec2 {
   vec2(at.xy().dot(@right), at.xy().dot(@near) * depth_scale - at.z * height_scale)

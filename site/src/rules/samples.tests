@@ -41,7 +41,11 @@ pub fn roundness(is_heaped: fn(Cell) -> Bool) -> F32 {
 }
 
 // The patches of these cells that touch along a side, or at a corner too if that counts.
-pub fn patches(cells: Grid, is_in: fn(Cell) -> Bool, corners_count: Bool = false) -> List<List<Cell>> {
+pub fn patches(
+  cells: Grid,
+  is_in: fn(Cell) -> Bool,
+  corners_count: Bool = false,
+) -> List<List<Cell>> {
   steps = Way.all[..if corners_count { 8 } else { 4 }].map(way => way.step)
   var left = List.filled_by(cells.size(), index => is_in(cells.cell_at(index)))
   var found = List<List<Cell>>()
@@ -51,9 +55,7 @@ pub fn patches(cells: Grid, is_in: fn(Cell) -> Bool, corners_count: Bool = false
     while visited < patch.size {
       for step in steps {
         next = patch[visited].plus(step)
-        if cells.has(next) and replace(edit left[cells.index_of(next)], false) {
-          patch.push(next)
-        }
+        if cells.has(next) and replace(edit left[cells.index_of(next)], false) { patch.push(next) }
       }
 
       visited += 1
