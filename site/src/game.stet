@@ -4,6 +4,7 @@ import ./baking/baker { Baker, Job }
 import ./baking/chores { Chore, careful_tilt, downhill }
 import ./baking/lace { Pattern }
 import ./baking/recipes
+import ./baking/sheet { NamedSheet }
 import ./baking/words { Words }
 import ./picture/view { View }
 import ./rules/kitchen { Kitchen }
@@ -22,11 +23,14 @@ pub type Request =
   | run(Errand)
   | toggle_baker
 
+// A kept sheet comes with the errand that asks for it, so the drawer can lose it meanwhile.
 pub type Errand =
   | dust_all_over
   | lift_or_lay
   | new_stencil(Pattern)
   | write(Words)
+  | keep
+  | reuse(NamedSheet)
   | sweep
   | new_cake
 
@@ -136,6 +140,8 @@ fn Game.job_for(self, errand: Errand) -> Job {
     :lift_or_lay => if @baker.leaves_paper_on_cake(@world) { :lift_off } else { :lay_on }
     :new_stencil(pattern) => :new_stencil(pattern)
     :write(words) => :write(words, @view.facing())
+    :keep => :keep
+    :reuse(kept) => :reuse(kept)
     :sweep => :sweep
     :new_cake => :new_cake
   }
@@ -172,6 +178,8 @@ fn Game.chores_for(edit self, job: Job) -> List<Chore> {
       take_off + recipes.new_stencil(pattern, @world.folds, edit @world.dice) + lay
     :write(words, facing) =>
       take_off + [:fetch_paper, :write(words.message, words.strokes(facing, @world.folds))] + lay
+    :keep => [:keep(@view.facing())]
+    :reuse(kept) => take_off + [:fetch_kept(kept, @view.facing())] + lay
     :sweep => [:sweep]
     :new_cake =>
       take_off + recipes.new_cake(@world.bake.flavor.next(), recipes.pick_folds(edit @world.dice))

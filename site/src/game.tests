@@ -1,5 +1,6 @@
 import shading { Vec3, vec3 }
 import ./baking/message { Message }
+import ./baking/sheet { Sheet }
 import ./motion/dice { Dice }
 import ./motion/places { board_center, cell_of, point_of }
 import ./page/readout { Readout }
@@ -386,6 +387,8 @@ test "whatever the visitor does in the middle of whatever the baker does, every 
         :sweep,
         :new_cake,
         :new_stencil(:wreath),
+        writing("Ana"),
+        :keep,
       ])),
     ]))
     game.run_for(luck.below(25))
@@ -460,6 +463,11 @@ fn any_errand(edit luck: Dice) -> Errand {
     :new_stencil(:blank),
     :new_stencil(luck.pick(Pattern.all)),
     writing(luck.pick(["Ana", "Bob\n80"])),
+    :keep,
+    :reuse(NamedSheet {
+      name: "Stripes",
+      paper: Sheet(at => if at.x % 9 == 5 or not at.is_within(145) { -9 } else { 9 }),
+    }),
     :sweep,
     :new_cake,
   ])
@@ -482,7 +490,8 @@ test "errands that are asked for in a rush leave each grain where a patient visi
   hasty.finish(errands: errands)
   expect Readout.of(hasty) == Readout.of(patient)
   is_the_same_kitchen = hasty.world.room == patient.world.room
-  expect is_the_same_kitchen
+  has_kept_the_same = hasty.world.take_copies() == patient.world.take_copies()
+  expect is_the_same_kitchen and has_kept_the_same
 }
 
 test "a press that calls off a dusting drops the errands behind it" {
@@ -809,4 +818,96 @@ test "all eight middles of BOB 80 stay paper, and leave bare spots on the cake" 
 
   expect middles.size == 8
   expect middles.all(middle => middle.count(at => game.depth_at(at) == 0) > middle.size * 3 / 4)
+}
+
+// ## Keeping
+
+fn Game.keep(edit self) -> NamedSheet {
+  @run_errand(:keep)
+  [kept] = @world.take_copies() else panic("not one copy")
+  kept
+}
+
+fn Game.knife_hole(edit self, at: Vec2) {
+  paper = @world.hand.pose
+  @point_at(Vec3.of(paper.at + at, paper.height_over(paper.at + at)))
+  for request in [Request.choose(:knife), :press, :release] { @handle(request) }
+  expect not @world.room.stencil.is_solid(cell_of(at))
+}
+
+// Each cell that isn't paper, counted toward the right of the screen and down it.
+fn Game.holes_on_screen(self) -> Set<Cell> {
+  Set.of(holes_in(@world.room.stencil).flat_map(hole => hole.map(at => {
+    cell_of(vec2(point_of(at).dot(@view.right), point_of(at).dot(@view.near)))
+  })))
+}
+
+test "two names are layered and the first is kept, without waiting for any errand" {
+  set_time_limit(120s)
+  var game = stopped(), ana = stopped(), ben = stopped()
+  ana.run_errand(writing("ANA"))
+  ben.run_errand(writing("BEN"))
+  for errand in [writing("ANA"), :dust_all_over, :keep, writing("BEN")] {
+    game.handle(:run(errand))
+  }
+
+  for request in [Request.choose(:sieve(:cocoa)), :run(:dust_all_over), :run(:lift_or_lay)] {
+    game.handle(request)
+  }
+
+  game.finish(errands: 6)
+  for (holes, powder) in [
+    (ana.holes_on_screen(), Powder.sugar),
+    (ben.holes_on_screen(), Powder.cocoa),
+  ] {
+    middle = Grid.around(cell(0, 0), 60)
+    var agreeing = 0
+    for index in 0..middle.size() {
+      at = middle.cell_at(index)
+      grains = game.world.room.pile(at.plus(cell(-168, 24))).count(grain => grain == powder)
+      if holes.has(at) == (grains >= 3) { agreeing += 1 }
+    }
+
+    expect agreeing > middle.size() * 97 / 100
+  }
+
+  [kept] = game.world.take_copies() else panic("not one copy")
+  is_whole = kept.paper == Sheet.of(ana.world.room.stencil, :wide)
+  expect kept.name == "ANA" and is_whole
+}
+
+test "a kept stencil comes back bare and the same way up, without what was cut later" {
+  set_time_limit(120s)
+  windows = [vec2(1280, 800), vec2(390, 800)]
+  var game = stopped(), later = stopped()
+  (game.view, later.view) = (View(each(windows)), View(each(windows)))
+  for errand in [writing("ANA"), :dust_all_over] { game.run_errand(errand) }
+  game.run_for(120)
+  (was, holes) = (copy game.world.room, game.holes_on_screen())
+  kept = game.keep()
+  has_stayed_put = game.world.room.stencil == was.stencil and game.world.room.hold == was.hold
+  expect has_stayed_put and was.stencil.load.tally.total() > 100_000
+  game.knife_hole(vec2(-50, 50))
+
+  for errand in [Errand.new_cake, :dust_all_over, :reuse(kept)] { later.run_errand(errand) }
+  has_the_same_holes = later.holes_on_screen() == holes
+  expect has_the_same_holes and later.world.room.stencil.load.tally.total() == 0
+  expect later.world.room.hold.center == cell(-168, 24) and later.keep().name == "ANA"
+
+  // Its edges are just as smooth, too.
+  has_the_same_edges = later.world.room.stencil.margins == was.stencil.margins
+  expect has_the_same_edges == (later.view == game.view)
+}
+
+test "a sheet is named for what was cut in it" {
+  var game = stopped()
+  expect game.keep().name == "My doily"
+  for (errand, name) in [
+    (writing("Jo's\n40th"), "JO'S 40TH"),
+    (:new_stencil(:blank), "My own design"),
+    (:new_stencil(:hearts), "My hearts"),
+  ] {
+    game.run_errand(errand)
+    expect game.keep().name == name
+  }
 }

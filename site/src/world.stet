@@ -2,6 +2,8 @@
 import shading { Vec2, Vec3 }
 import ./baking/bake { Bake, Flavor }
 import ./baking/cutting { Stroke }
+import ./baking/facing { Facing }
+import ./baking/sheet { NamedSheet, Sheet }
 import ./motion/absence { Absence }
 import ./motion/dice { Dice }
 import ./motion/hand { Hand }
@@ -11,15 +13,21 @@ import ./motion/sieves { Sieves }
 import ./motion/sliding
 import ./motion/specks { Speck, Specks }
 import ./rules/cake
-import ./rules/grid { cell }
+import ./rules/grid { Cell, cell }
 import ./rules/kitchen { Kitchen, table_cells }
+import ./rules/powder { Powder }
+import ./rules/stencil
+
+const blank_name = "My own design"
 
 // `folds` is how many times the design on this cake repeats. `knife` is a place on the paper.
 // `spilled` counts the grains that have slid onto the cake since the stencil came over it.
+// `copies` are the sheets that have been kept, until the page takes them for its drawer.
 pub type World {
   pub readonly room: Kitchen,
   pub readonly bake: Bake,
   pub readonly folds: Int,
+  pub sheet_name: Text = blank_name,
   pub hand: Hand,
   pub sieves: Sieves = Sieves(),
   pub knife: Vec2? = none,
@@ -29,6 +37,7 @@ pub type World {
   pub dice: Dice,
   spilled: Int = 0,
   verdict: Verdict? = none,
+  copies: List<NamedSheet> = [],
   steps: Int = 0,
 }
   // Only the knife takes a powder off paper that's left within its grip.
@@ -103,7 +112,45 @@ pub fn World.put_knife_down(edit self) {
 }
 
 // Returns false if there's still powder on the old sheet.
-pub fn World.take_new_sheet(edit self) -> Bool { @room.change_stencil(cutting.blank_margin) }
+pub fn World.take_new_sheet(edit self) -> Bool {
+  if not @room.change_stencil(cutting.blank_margin) { return false }
+  @sheet_name = blank_name
+  true
+}
+
+// The same for a sheet that was kept, which is put the way up that it was.
+pub fn World.take_kept_sheet(edit self, kept: NamedSheet, facing: Facing) -> Bool {
+  // It has just the holes that it had, and it's bare.
+  claim result == every powder: Powder { (old @room).stencil.load.tally.of(powder) == 0 }
+  claim if result {
+    every at: Cell {
+      if stencil.cells.has(at) {
+        @room.stencil.is_solid(at) == kept.paper.is_solid(facing.upright(at))
+      }
+    }
+  }
+
+  claim if result {
+    every powder: Powder { @room.stencil.load.tally.of(powder) == 0 }
+  }
+
+  if not @room.change_stencil(at => kept.paper.margin(facing.upright(at))) { return false }
+  @sheet_name = kept.name
+  true
+}
+
+pub fn World.keep_sheet(edit self, facing: Facing) {
+  // It copies just the holes that there are, and moves neither the paper nor any grain.
+  claim identical(@room, old @room) and identical(@hand, old @hand)
+  claim @copies.last() is some(kept) and every seen: Cell {
+    kept.paper.is_solid(seen) == @room.stencil.is_solid(facing.on_paper(seen))
+  }
+
+  @copies.push(NamedSheet { name: @sheet_name, paper: Sheet.of(@room.stencil, facing) })
+}
+
+// Each copy is given once.
+pub fn World.take_copies(edit self) -> List<NamedSheet> { replace(edit @copies, []) }
 
 // A few specks fly home, to show where the powder goes.
 pub fn World.sweep_column(edit self, x: Int) {

@@ -8,6 +8,7 @@ import ./chores { Chore, careful_tilt }
 import ./facing { Facing }
 import ./lace { Pattern }
 import ./recipes
+import ./sheet { NamedSheet }
 import ./words { Words }
 
 // An errand, as it was meant when it was asked for. Its chores aren't planned until its turn comes,
@@ -18,6 +19,8 @@ pub type Job =
   | lift_off
   | new_stencil(Pattern)
   | write(Words, Facing)
+  | keep
+  | reuse(NamedSheet)
   | sweep
   | new_cake
 
@@ -52,6 +55,7 @@ pub spec fn Baker.has_same_chores(self, was: Baker) -> Bool {
 pub fn Baker.new(edit world: World) -> Baker {
   for stroke in lace.design(:doily, world.folds, edit world.dice) { world.cut(stroke) }
   world.put_knife_down()
+  world.sheet_name = Pattern.doily.sheet_name()
   Baker { is_on_duty: true, chores: recipes.opening() }
 }
 
@@ -97,8 +101,8 @@ pub fn Baker.leaves_paper_on_cake(self, world: World) -> Bool {
   for job in reverse @waiting {
     match job {
       :lift_off | :new_stencil(:blank) | :new_cake => return false
-      :lay_on | :new_stencil(_) | :write(_, _) => return true
-      :dust(_) | :sweep => {}
+      :lay_on | :new_stencil(_) | :write(_, _) | :reuse(_) => return true
+      :dust(_) | :keep | :sweep => {}
     }
   }
 

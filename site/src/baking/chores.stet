@@ -9,14 +9,18 @@ import ../rules/powder { Powder }
 import ../world { World }
 import ./bake { Flavor }
 import ./cutting { Stroke }
+import ./facing { Facing }
 import ./lace { Pattern }
 import ./message { Message }
+import ./sheet { NamedSheet }
 
 // The part of the cake between two distances from its center.
 pub data Zone { from: F32, to: F32 }
 
 pub type Chore =
   | fetch_paper
+  | fetch_kept(NamedSheet, Facing)
+  | keep(Facing)
   | cut(Pattern, List<Stroke>)
   | write(Message, List<Stroke>)
   | lay(raise: F32)
@@ -48,6 +52,8 @@ const writing_turns = 100
 pub fn Chore.title(self, world: World) -> Text {
   match self {
     :fetch_paper => "Taking a new sheet"
+    :fetch_kept(_, _) => "Taking a stencil from the drawer"
+    :keep(_) => "Keeping the stencil"
     :cut(pattern, _) => "Cutting a stencil: {pattern.title.lower_ascii()}"
     :write(_, _) => "Cutting a stencil: words"
     :lay(raise) if raise > 20 => "Holding the stencil high, for a soft print"
@@ -64,8 +70,9 @@ pub fn Chore.title(self, world: World) -> Text {
 
 pub fn Chore.handles_paper(self) -> Bool {
   match self {
-    :fetch_paper | :cut(_, _) | :write(_, _) | :lay(_) | :lift(_) | :carry_off | :tip => true
-    :sift(_, _) | :admire(_) | :sweep | :serve(_, _) => false
+    :fetch_paper | :fetch_kept(_, _) | :cut(_, _) | :write(_, _) => true
+    :lay(_) | :lift(_) | :carry_off | :tip => true
+    :keep(_) | :sift(_, _) | :admire(_) | :sweep | :serve(_, _) => false
   }
 }
 
@@ -73,10 +80,15 @@ pub fn Chore.handles_paper(self) -> Bool {
 pub fn Chore.work(self, edit world: World, step: Int) -> Bool {
   seconds = F32(step) * step_seconds
   match self {
-    :fetch_paper => fetch_paper(edit world)
-    :cut(_, strokes) => cut(edit world, strokes, step)
-    :write(_, strokes) =>
-      cut(edit world, strokes, step, at_once: strokes.size.ceil_div(writing_turns))
+    :fetch_paper => clear_paper(edit world) and world.take_new_sheet()
+    :fetch_kept(kept, facing) => clear_paper(edit world) and world.take_kept_sheet(kept, facing)
+    :keep(facing) => {
+      world.keep_sheet(facing)
+      true
+    }
+    :cut(pattern, strokes) => cut(edit world, pattern.sheet_name(), strokes, step)
+    :write(message, strokes) =>
+      cut(edit world, message.title(), strokes, step, at_once: strokes.size.ceil_div(writing_turns))
     :lay(raise) => carry(edit world, Pose { at: bake.center, raise })
     :sift(powder, zone) => sift(edit world, powder, zone, step)
     :lift(tilt) => lift(edit world, tilt, seconds)
@@ -89,17 +101,18 @@ pub fn Chore.work(self, edit world: World, step: Int) -> Bool {
 }
 
 // The old sheet fades away, but only once it's bare.
-fn fetch_paper(edit world: World) -> Bool {
+fn clear_paper(edit world: World) -> Bool {
   if not tip(edit world) { return false }
   world.paper_away.is_wanted = true
   if world.paper_away.amount < 1 { return false }
   world.paper_away.is_wanted = false
-  world.take_new_sheet()
+  true
 }
 
-fn cut(edit world: World, strokes: [Stroke], step: Int, at_once: Int = 1) -> Bool {
+fn cut(edit world: World, name: Str, strokes: [Stroke], step: Int, at_once: Int = 1) -> Bool {
   pause = 20
   if step < pause { return false }
+  if step == pause { world.sheet_name = name }
   first = (step - pause) / 2 * at_once
   if first >= strokes.size {
     world.put_knife_down()

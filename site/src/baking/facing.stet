@@ -13,3 +13,10 @@ pub fn Facing.place_on_paper(self, upright: Vec2) -> Vec2 {
 pub fn Facing.upright(self, on_paper: Cell) -> Cell {
   if self == :wide { on_paper } else { cell(-on_paper.y, on_paper.x) }
 }
+
+// The cell of the paper that's seen there.
+pub fn Facing.on_paper(self, seen: Cell) -> Cell {
+  claim @upright(result) == seen
+
+  if self == :wide { seen } else { cell(seen.y, -seen.x) }
+}

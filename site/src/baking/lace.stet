@@ -13,6 +13,9 @@ pub table Pattern | title: Str {
   blank           | "Blank paper"
 }
 
+// What a sheet with this pattern is called, if it's kept.
+pub fn Pattern.sheet_name(self) -> Text { "My {@title.lower_ascii()}" }
+
 // Stencils that have the same number of `folds` line up when their prints are layered.
 pub fn design(pattern: Pattern, folds: Int, edit dice: Dice) -> List<Stroke> {
   bands = match pattern {

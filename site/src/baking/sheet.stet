@@ -1,6 +1,6 @@
 // The holes of a stencil, apart from any kitchen, and the way up that they're seen on the screen.
 import ../rules/grid { Cell, Grid }
-import ../rules/stencil { Margin }
+import ../rules/stencil { Margin, Stencil }
 import ./cutting { Stroke }
 import ./facing { Facing }
 
@@ -15,11 +15,31 @@ pub const cells = Grid {
 pub type Sheet { pub readonly bytes: List<u8> }
   claim @bytes.size == cells.size()
 
+pub data NamedSheet { name: Text, paper: Sheet }
+
 fn byte_of(margin: Margin) -> u8 { u8(margin.clamp(-128, 127) + 128) }
 
 pub fn Sheet.new(margin_at: fn(Cell) -> Margin) -> Sheet {
+  claim every at: Cell {
+    if cells.has(at) { result.is_solid(at) == (margin_at(at) > 0) }
+  }
+
   Sheet { bytes: List.filled_by(cells.size(), index => byte_of(margin_at(cells.cell_at(index)))) }
 }
+
+// A copy of a stencil that's seen this way up.
+pub fn Sheet.of(paper: Stencil, facing: Facing) -> Sheet {
+  claim every seen: Cell {
+    result.is_solid(seen) == paper.is_solid(facing.on_paper(seen))
+  }
+
+  Sheet(seen => {
+    at = facing.on_paper(seen)
+    if stencil.cells.has(at) { paper.margins[stencil.cells.index_of(at)] } else { -128 }
+  })
+}
+
+pub spec fn Sheet.is_solid(self, at: Cell) -> Bool { cells.has(at) and @margin(at) > 0 }
 
 pub fn Sheet.margin(self, at: Cell) -> Margin { Margin(@bytes[cells.index_of(at)]) - 128 }
 

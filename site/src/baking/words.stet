@@ -84,7 +84,7 @@ fn fits(message: Message, size: LetterSize) -> Bool {
 // Each letter, with the place of its top left corner.
 fn layout(message: Message, size: LetterSize) -> List<(Letter, Vec2)> {
   var set = List<(Letter, Vec2)>()
-  tops = line_up(message.lines.map(_ => Int(size)), max(size * 3 / 10, least_gap))
+  tops = line_up(message.lines.map(_ => Int(size)), max(size * 2 / 5, least_gap))
   for row, line in message.lines {
     shapes = line.bytes.map(character => Letter(character, size))
     lefts = line_up(
