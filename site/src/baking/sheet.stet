@@ -27,6 +27,12 @@ pub fn Sheet.new(margin_at: fn(Cell) -> Margin) -> Sheet {
   Sheet { bytes: List.filled_by(cells.size(), index => byte_of(margin_at(cells.cell_at(index)))) }
 }
 
+pub fn Sheet.from_bytes(take bytes: List<u8>) -> Sheet? {
+  claim if bytes.size == cells.size() { result is some(paper) and paper.bytes == bytes }
+
+  if bytes.size == cells.size() { Sheet { bytes } } else { none }
+}
+
 // A copy of a stencil that's seen this way up.
 pub fn Sheet.of(paper: Stencil, facing: Facing) -> Sheet {
   claim every seen: Cell {
