@@ -30,7 +30,7 @@ main > .alert { position: fixed; top: 45%; left: 50%; translate: -50%; }
 .ledger dd { margin: 0; font-variant-numeric: tabular-nums; }
 
 .controls { display: flex; flex-wrap: wrap; align-items: center; justify-content: center; gap: 0.3rem 1.8rem; padding: 0.5rem; border-top: 1px solid #ffffff1c; }
-.group { display: flex; align-items: center; gap: 0.15rem; }
+.group { display: flex; flex-wrap: wrap; align-items: center; justify-content: center; gap: 0.15rem; }
 .tall { flex-direction: column; gap: 0.25rem; min-width: 3.9rem; height: 3.5rem; padding: 0 0.5rem; font-size: 0.75rem; white-space: nowrap; }
 .tall[aria-pressed="true"] { background: #ffffff21; box-shadow: inset 0 0 0 1px #ffffff55; }
 .tall svg, .tall .swatch { width: 1.3rem; height: 1.3rem; }
@@ -57,6 +57,13 @@ label.tall input { margin: 0.15rem 0; }
 /* A sheet's holes show chocolate. */
 .sheet { flex: none; background: radial-gradient(closest-side, #3a2118 92%, transparent 0); }
 
+.drawer { width: 16rem; margin-top: 0.25rem; border-top: 1px solid #ffffff1c; }
+.drawer small { display: block; padding: 0.4rem 0.5rem 0.2rem; white-space: normal; }
+.kept { display: grid; grid-template-columns: minmax(0, 1fr) auto; }
+.kept > * { height: auto; padding-block: 0.15rem; }
+.kept span { white-space: normal; overflow-wrap: anywhere; }
+.kept .sheet { width: 3rem; height: 3rem; }
+
 .words { width: 38rem; }
 .words form { display: grid; grid-template: auto 1fr auto auto / minmax(0, 1fr) 17rem; gap: 0.5rem 1.2rem; }
 .words form > *, .words p { grid-column: 1; margin: 0; }
@@ -66,8 +73,9 @@ label.tall input { margin: 0.15rem 0; }
 .words .refusal { min-height: 3em; font-size: 0.85rem; overflow-wrap: anywhere; }
 
 /* On a small laptop, the controls close up to stay in one row. */
-@media (max-width: 85rem) {
-  .controls { column-gap: 0.9rem; }
+@media (max-width: 95rem) {
+  .controls { column-gap: 0.6rem; }
+  .baker { width: 9.6rem; }
   .tall { min-width: 3.3rem; padding: 0 0.35rem; }
   .sliders { gap: 0.7rem; }
   .sliders label { width: 6.2rem; }
@@ -87,8 +95,7 @@ label.tall input { margin: 0.15rem 0; }
 @media (max-width: 40rem), (max-height: 32rem) {
   .heading .muted { display: none; }
   .controls { gap: 0 0.6rem; padding: 0.25rem; }
-  .tall { min-width: 3.4rem; height: 2.8rem; gap: 0.1rem; padding: 0 0.35rem; font-size: 0.68rem; }
-  .tools .tall { min-width: 2.9rem; padding: 0 0.2rem; }
+  .tall { min-width: 2.9rem; height: 2.8rem; gap: 0.1rem; padding: 0 0.1rem; font-size: 0.68rem; }
   .sliders { gap: 0.6rem; }
   .tools, .errands { order: -1; }
   .sliders label { width: 5.5rem; }

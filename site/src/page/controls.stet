@@ -7,6 +7,7 @@ import ../game { Request }
 import ../motion/hand { highest_raise, steepest_tilt }
 import ../rules/powder { Powder }
 import ../visitor { Tool }
+import ./kept { KeptItems }
 import ./session { send }
 
 pub type Shortcut = ask(Request) | open_words
@@ -20,6 +21,7 @@ pub const commands: List<Command<Shortcut>> = [
   Command { id: :ask(:toggle_repeat), label: "Repeat the knife's cuts, or don't", keys: "r" },
   Command { id: :ask(:choose(:hand)), label: "Move the stencil by hand", keys: "h" },
   Command { id: :open_words, label: "Cut some words", keys: "w" },
+  Command { id: :ask(:run(:keep)), label: "Keep the stencil in the drawer", keys: "p" },
   Command { id: :ask(:run(:dust_all_over)), label: "Dust all over", keys: "d" },
   Command { id: :ask(:run(:lift_or_lay)), label: "Lay the stencil on, or lift it off", keys: "l" },
   Command { id: :ask(:run(:sweep)), label: "Sweep the table", keys: "s" },
@@ -138,7 +140,11 @@ view Errands(on.words) {
         </menus.MenuItem>
       }
       <menus.MenuItem aria-keyshortcuts="w" on.click={on.words()}>"Words…"</menus.MenuItem>
+      <KeptItems/>
     </menus.Menu>
+    <button class="ghost tall" data-tip="Copy it into the drawer" on.click={send(:run(:keep))}>
+      <Icon name={icons.archive}/><span>"Keep stencil"</span>
+    </button>
     <button class="ghost tall" on.click={send(:run(:lift_or_lay))}>
       if session.latest.will_be_on_cake {
         <Icon name={icons.arrow_up_from_line}/><span>"Lift off"</span>

@@ -224,6 +224,15 @@ test "the help lists the keys" {
   expect tab.count(role(:dialog)) == 0
 }
 
+test "on a laptop, the controls stay in one row" {
+  set_time_limit(120s)
+  tab = open_kitchen()
+  for width in [1280, 1366, 1440, 1536] {
+    tab.resize(width, 800)
+    expect tab.bounding_box(css(".controls")).height < 80
+  }
+}
+
 test "on a phone, the controls fit and the cake is behind the board" {
   set_time_limit(120s)
   tab = open_kitchen(360, 740)

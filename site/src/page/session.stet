@@ -9,6 +9,7 @@ import ../motion/dice { Dice }
 import ../motion/places { steps_per_second }
 import ../picture/scene
 import ../picture/view { View }
+import ./kept
 import ./readout { Readout, words_for }
 
 const step_ms = 1000.0 / F64(steps_per_second)
@@ -66,6 +67,10 @@ pub fn play(canvas: HTMLCanvasElement) {
 
     scene.draw(running.world, running.view, canvas)
     @latest = Readout.of(running)
+    if kept.is_open {
+      for sheet in running.world.take_copies() { kept.put_away(sheet) }
+    }
+
     if running.world.take_verdict() is some(verdict) {
       toasts.show(words_for(verdict), kind: if verdict == :crisp { :success } else { :warning })
     }
