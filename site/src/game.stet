@@ -167,6 +167,13 @@ fn Game.chores_for(edit self, job: Job) -> List<Chore> {
     if chore is :lay(raise) { identical(raise, @visitor.raise) }
   }
 
+  // Keeping doesn't handle the paper, and only the sheet that was asked for comes from the drawer.
+  claim if job == :keep { result is [:keep(_)] }
+  claim result.any(chore => chore is :fetch_kept(_, _)) == (job is :reuse(_))
+  claim every chore in result {
+    if chore is :fetch_kept(kept, _) { job == :reuse(kept) }
+  }
+
   take_off = recipes.take_off(careful_tilt)
   lay: List<Chore> = [:lay(@visitor.raise)]
   match job {

@@ -41,7 +41,11 @@ pub fn Sheet.of(paper: Stencil, facing: Facing) -> Sheet {
 
   Sheet(seen => {
     at = facing.on_paper(seen)
-    if stencil.cells.has(at) { paper.margins[stencil.cells.index_of(at)] } else { -128 }
+    if stencil.cells.has(at) {
+      paper.margins[stencil.cells.index_of(at)]
+    } else {
+      -2 * stencil.margin_per_cell
+    }
   })
 }
 
