@@ -64,6 +64,8 @@ label.tall input { margin: 0.15rem 0; }
 .kept span { white-space: normal; overflow-wrap: anywhere; }
 .kept .sheet { width: 3rem; height: 3rem; }
 
+dialog h2:focus { outline: none; }
+
 .words { width: 38rem; }
 .words form { display: grid; grid-template: auto 1fr auto auto / minmax(0, 1fr) 17rem; gap: 0.5rem 1.2rem; }
 .words form > *, .words p { grid-column: 1; margin: 0; }
@@ -103,6 +105,7 @@ label.tall input { margin: 0.15rem 0; }
 }
 
 @media (max-width: 40rem) {
+  .tools, .errands { width: 100%; justify-content: space-evenly; }
   .words form { grid-template: none / minmax(0, 1fr); }
   .words form > .sheet { grid-area: auto; justify-self: center; width: 14rem; }
 }

@@ -3,6 +3,8 @@ import widgets/dialog
 import widgets/shortcuts
 import widgets/toasts
 import widgets/tooltips
+import ./baking/drawer
+import ./baking/message
 import ./game { Game }
 import ./page/canvas { Picture }
 import ./page/controls { Controls, commands }
@@ -48,7 +50,8 @@ view Page() {
 
 view Help(on.close) {
   <dialog.Dialog aria-label="Help" on.close={on.close()}>
-    <h2>"How to dust a cake"</h2>
+    // The focus starts here, so that a small window shows the top first.
+    <h2 tabindex="-1" autofocus>"How to dust a cake"</h2>
     <ol>
       <li>"Choose a stencil, or cut your own from blank paper. Lay it on the cake."</li>
       <li>"Press and move to sift. The higher the stencil, the softer the print."</li>
@@ -57,6 +60,20 @@ view Help(on.close) {
       </li>
       <li>"Do it again in another color. Whatever lands on the fruit will slowly melt away."</li>
     </ol>
+    <ul>
+      <li>
+        <b>"Words…"</b>
+        ", under New stencil, cuts up to {message.most_lines} lines of {message.longest_line} characters: A to Z, digits, spaces and ' . ! ? & -. They're cut as capitals, as large as will fit."
+      </li>
+      <li>
+        <b>"Repeat"</b>
+        " mirrors and repeats the knife's cuts. Turn it off to cut only where you drag."
+      </li>
+      <li>
+        <b>"Keep stencil"</b>
+        " copies the sheet into a drawer, which holds {drawer.capacity} and stays in this browser. Choose one, or throw it away, under New stencil."
+      </li>
+    </ul>
     <p>
       "With a keyboard, Tab to the picture. The arrows point, Shift hurries them, and Space presses."
     </p>

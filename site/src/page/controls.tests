@@ -215,11 +215,20 @@ test "specks fall through the holes of a high stencil, and the paper hides those
   expect not look(tab, below_edge).any(is_tinged_green)
 }
 
-test "the help lists the keys" {
+test "the help lists the keys and the limits" {
   set_time_limit(120s)
   tab = open_kitchen()
   tab.click("Help")
   expect tab.has_text(role(:dialog), "Dust all over")
+  for told in [
+    "Cut some words",
+    "3 lines of 12 characters",
+    "only where you drag",
+    "which holds 8",
+  ] {
+    expect tab.has_text(role(:dialog), told)
+  }
+
   tab.click("Close")
   expect tab.count(role(:dialog)) == 0
 }
