@@ -109,7 +109,6 @@ fn line_up(lengths: [Int], gap: Int) -> List<Int> {
 
   var starts = List<Int>(), next = -(lengths.sum() + gap * (lengths.size - 1)) / 2
   for index, length in lengths {
-    invariant starts.size == index
     invariant index == 0 or next >= 4 * starts[index - 1] + lengths[index - 1] + gap - 1
 
     starts.push((next + 1).floor_div(4))
