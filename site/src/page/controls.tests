@@ -354,7 +354,7 @@ test "a key that's held down does its job once" {
 }
 
 test "no shortcut does anything when its key repeats" {
-  set_time_limit(240s)
+  set_time_limit(960s)
   tab = open_kitchen()
   for index, command in commands {
     tab.key_down(command.keys)

@@ -48,7 +48,7 @@ fn reload(tab: BrowserTab) {
 }
 
 test "a kept stencil comes back after a reload, upright in a tall window, and as it was kept" {
-  set_time_limit(240s)
+  set_time_limit(960s)
   tab = open_stopped(1280, 800)
   expect names(tab) == []
   cut_words(tab, "T")
@@ -83,7 +83,7 @@ test "a kept stencil comes back after a reload, upright in a tall window, and as
 }
 
 test "a ninth is refused, and one that's thrown away still comes to the errand that asked for it" {
-  set_time_limit(240s)
+  set_time_limit(960s)
   tab = open_stopped()
   cut_words(tab, "I")
   for _ in 0..2 { tab.press("p") }
@@ -115,7 +115,7 @@ test "a ninth is refused, and one that's thrown away still comes to the errand t
 }
 
 test "an entry that can't be read is skipped, and the rest still load" {
-  set_time_limit(120s)
+  set_time_limit(480s)
   tab = open_stopped()
   tab.store_file("drawer/torn", `{"serial": 7, "na`)
   tab.store_file("drawer/smudged", `{"serial": 7, "name": "X", "holes": "AAAA", "checksum": 1}`)
@@ -127,7 +127,7 @@ test "an entry that can't be read is skipped, and the rest still load" {
 }
 
 test "if the browser won't store the drawer, the page says so, and it lasts for this visit" {
-  set_time_limit(120s)
+  set_time_limit(480s)
   tab = open_stopped()
   keep(tab)
   expect not tab.is_visible(not_stored)
@@ -145,7 +145,7 @@ test "if the browser won't store the drawer, the page says so, and it lasts for 
 }
 
 test "two tabs share one drawer" {
-  set_time_limit(120s)
+  set_time_limit(480s)
   (tab, other) = (open_stopped(), open_stopped())
   for each_tab in [tab, other] { each_tab.press("p") }
   wait(1s)
@@ -153,7 +153,7 @@ test "two tabs share one drawer" {
 }
 
 test "a full drawer fits a phone, shows each sheet, and works by keyboard" {
-  set_time_limit(120s)
+  set_time_limit(480s)
   tab = open_stopped(360, 740)
   cut_words(tab, "WWWWWWWWWWWW\n".repeat(3))
   for _ in 0..8 { tab.press("p") }

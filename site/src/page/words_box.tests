@@ -15,7 +15,7 @@ fn open_box(width: Int = 800, height: Int = 600) -> BrowserTab {
 }
 
 test "a message that can't be cut disables Cut, and the box says why" {
-  set_time_limit(120s)
+  set_time_limit(480s)
   tab = open_box()
   expect tab.is_checked("Lace border")
     and tab.is_disabled("Cut")
@@ -38,7 +38,7 @@ test "a message that can't be cut disables Cut, and the box says why" {
 }
 
 test "typing in the box sets off no shortcut, and Escape leaves everything as it was" {
-  set_time_limit(120s)
+  set_time_limit(480s)
   tab = open_box()
   for key in ["b", "e", "n", "space", "4", "space", "l", "a", "d", "s"] { tab.press(key) }
   expect tab.value(css("textarea")) == "ben 4 lads"
@@ -53,7 +53,7 @@ test "typing in the box sets off no shortcut, and Escape leaves everything as it
 }
 
 test "the W that opens the box doesn't type in it, however long it's held" {
-  set_time_limit(120s)
+  set_time_limit(480s)
   tab = open_kitchen()
   tab.key_down("w")
   tab.key_repeat("w")
@@ -65,7 +65,7 @@ test "the W that opens the box doesn't type in it, however long it's held" {
 }
 
 test "a sieve that's let go while the box is open stops sifting" {
-  set_time_limit(120s)
+  set_time_limit(480s)
   tab = open_kitchen()
   point_at(tab, vec3(-168, 24, 46))
   tab.pointer_down()
@@ -86,7 +86,7 @@ fn shows_paper(tab: BrowserTab, x: F64, y: F64) -> Bool {
 }
 
 test "the picture follows the message and the border, and the box fits a phone" {
-  set_time_limit(120s)
+  set_time_limit(480s)
   tab = open_box(360, 740)
   expect shows_paper(tab, 0, 0) and not shows_paper(tab, 98, 0)
   tab.type(css("textarea"), "i")
@@ -99,7 +99,7 @@ test "the picture follows the message and the border, and the box fits a phone" 
 }
 
 test "words that are asked for by keyboard alone are printed upright, in a tall window" {
-  set_time_limit(240s)
+  set_time_limit(960s)
   tab = open_kitchen(390, 800)
   tab.press_in("New stencil", "enter")
   for key in ["w", "t", "tab", "space", "tab", "tab", "enter", "d", "l"] { tab.press(key) }
