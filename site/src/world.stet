@@ -7,7 +7,7 @@ import ./baking/sheet { NamedSheet, Sheet }
 import ./motion/absence { Absence }
 import ./motion/dice { Dice }
 import ./motion/hand { Hand }
-import ./motion/places { board_center, point_of }
+import ./motion/places { board_center, point_of, to_paper }
 import ./motion/settling
 import ./motion/sieves { Sieves }
 import ./motion/sliding
@@ -17,6 +17,7 @@ import ./rules/grid { Cell, cell }
 import ./rules/kitchen { Kitchen, table_cells }
 import ./rules/powder { Powder }
 import ./rules/stencil
+import ./rules/turning { Turn }
 
 const blank_name = "My own design"
 
@@ -91,7 +92,8 @@ fn World.move_paper(edit self) {
 
 fn World.slide(edit self) {
   paper = @hand.pose
-  fallen = sliding.slide(edit @room, edit @dice, paper.lean.normalize_or_zero(), @steps)
+  downhill = paper.lean.normalize_or_zero().rotate(to_paper(@room.turn))
+  fallen = sliding.slide(edit @room, edit @dice, downhill, @steps)
   @spilled += fallen.count(fall => cake.covers(fall.onto))
   for index in 0..fallen.size by 8 + fallen.size / 250 {
     fall = fallen[index]
@@ -101,6 +103,8 @@ fn World.slide(edit self) {
 
 // Each verdict is given once.
 pub fn World.take_verdict(edit self) -> Verdict? { @verdict.take() }
+
+pub fn World.turn_paper(edit self, turn: Turn) { @room.turn_stencil(turn) }
 
 pub fn World.cut(edit self, stroke: Stroke) {
   @knife = stroke.to.at

@@ -28,6 +28,7 @@ fn dusted_cells(room: Kitchen) -> List<Cell> {
 
 test "a load runs off the side of the paper that's drawn lowest, and specks show it falling" {
   var world = loaded_at(board_center), most_specks = 0
+  world.turn_paper(each(0, 90, -135))
   world.hand.goal.lean = each(vec2(26, 0), vec2(-26, 0), vec2(0, 26), vec2(0, -26))
   for _ in 0..300 {
     world.step()

@@ -7,7 +7,7 @@ import ../rules/powder { Powder }
 import ../rules/stencil
 import ./dice { Dice }
 import ./hand { Pose }
-import ./places { cell_of }
+import ./places { cell_of, offset_of }
 import ./specks { Specks }
 
 pub const radius: F32 = 30
@@ -104,11 +104,20 @@ pub fn Sieves.sift(self, edit room: Kitchen, edit dice: Dice, edit specks: Speck
   if not @is_sifting() { return }
   mesh = @places[Int(@chosen)]
   for grain in 0..grains_each_step {
-    offset = dice.scatter() * radius
-    (above, drift) = (cell_of(mesh.xy() + offset * 1.15), dice.drift())
-    if not room.sift(@chosen, above, drift) { return }
+    on_mesh = dice.scatter() * radius
+    place = mesh.xy() + on_mesh * 1.15
+    (above, offset, drift) = (cell_of(place), offset_of(place), dice.drift())
+    if not room.sift(@chosen, above, drift, offset: offset) { return }
     if grain % 10 == 0 {
-      specks.add_sifted(room, paper, @chosen, mesh + Vec3.of(offset * 0.85, 0), above, drift)
+      specks.add_sifted(
+        room,
+        paper,
+        @chosen,
+        mesh + Vec3.of(on_mesh * 0.85, 0),
+        above,
+        drift,
+        offset: offset,
+      )
     }
   }
 }

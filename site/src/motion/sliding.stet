@@ -22,7 +22,7 @@ const heavy_load = 400_000
 // A grain that left the paper above one cell, and came down on another.
 pub data Fall { powder: Powder, above: Cell, onto: Cell }
 
-// `downhill` has a length of 1.
+// `downhill` is a direction on the paper, and has a length of 1.
 pub fn slide(edit room: Kitchen, edit dice: Dice, downhill: Vec2, step: Int) -> List<Fall> {
   claim room.keeps_gripped_load(old room)
 

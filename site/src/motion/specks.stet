@@ -5,6 +5,7 @@ import ../rules/grid { Cell }
 import ../rules/kitchen { Drift, Kitchen }
 import ../rules/powder { Powder }
 import ../rules/stencil
+import ../rules/turning { Offset }
 import ./hand { Pose }
 import ./places { in_cells, point_of }
 
@@ -34,8 +35,9 @@ pub fn Specks.add_sifted(
   from: Vec3,
   above: Cell,
   drift: Drift,
+  offset: Offset = Offset {},
 ) {
-  on_paper = above.minus(room.hold.center)
+  on_paper = room.paper_over(above, offset)
   if not on_paper.is_within(stencil.radius) {
     @over_paper.push(Speck { powder, from, to: ground(room, room.landing(above, drift)) })
     return

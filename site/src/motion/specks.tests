@@ -5,8 +5,9 @@ import ../rules/samples { cake_height, from_center, slotted_kitchen }
 
 // One grain is sifted this far to the right of the center. The cake is 50 up and the paper 93, and
 // over that gap the grain drifts 6 cells.
-fn sifted_at(x: Int) -> Specks {
+fn sifted_at(x: Int, turn: turning.Turn = 0) -> Specks {
   var room = slotted_kitchen(), specks = Specks {}
+  room.turn_stencil(turn)
   room.move_stencil(Hold { ..room.hold, height: cake_height + 344 })
   paper = Pose { at: bake.center, raise: 32 }
   specks.add_sifted(room, paper, :cocoa, vec3(0, 0, 200), from_center(x, 0), Drift { y: 1000 })
@@ -29,4 +30,9 @@ test "a speck goes on under a hole, to where its grain landed, and then it's gon
   expect specks.under_paper.size == 1
   specks.step()
   expect specks == Specks {}
+}
+
+test "specks go through the holes of turned paper where they are now" {
+  expect sifted_at(15, turn: 180).under_paper.is_empty()
+  expect sifted_at(-15, turn: 180).under_paper.map(speck => speck.to) == [vec3(-183, 30, 50)]
 }

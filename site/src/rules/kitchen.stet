@@ -5,6 +5,7 @@ import ./grid { Cell, Grid, Way, cell }
 import ./piles { Piles }
 import ./powder { Powder, Tally }
 import ./stencil { Stencil }
+import ./turning { Offset, Turn }
 
 // A kitchen begins with this many grains of each powder.
 pub const supply = 2_000_000
@@ -40,6 +41,7 @@ pub type Kitchen {
   pub readonly cake: Cake,
   pub readonly stencil: Stencil,
   pub readonly hold: Hold,
+  pub readonly turn: Turn = 0,
   pub readonly in_sieve: Tally,
   pub readonly on_cake: Piles,
   pub readonly on_table: Piles,
@@ -88,6 +90,7 @@ pub type Kitchen {
     identical(@on_table, old @on_table)
   }
   claim every method except [move_stencil] { @hold == old @hold }
+  claim every method except [turn_stencil, change_stencil] { @turn == old @turn }
   claim every method except [change_cake] { identical(@cake, old @cake) }
   // What has dissolved never comes back, though it leaves with its cake.
   claim every method except [change_cake] {
@@ -95,7 +98,7 @@ pub type Kitchen {
   }
 
 pub fn Kitchen.new(take baked: Cake, margin_at: fn(Cell) -> stencil.Margin, hold: Hold) -> Kitchen {
-  claim identical(result.cake, baked) and result.hold == hold
+  claim identical(result.cake, baked) and result.hold == hold and result.turn == 0
   claim every powder: Powder { result.in_sieve.of(powder) == supply }
 
   Kitchen {
@@ -113,6 +116,27 @@ pub fn Kitchen.move_stencil(edit self, hold: Hold) {
   claim @hold == hold
 
   @hold = hold
+}
+
+// The load goes round with the paper.
+pub fn Kitchen.turn_stencil(edit self, turn: Turn) {
+  claim @turn == turn
+
+  @turn = turn
+}
+
+// The cell of the paper that's over this place.
+pub fn Kitchen.paper_over(self, at: Cell, offset: Offset) -> Cell {
+  claim if @turn == 0 { result == at.minus(@hold.center) }
+
+  turning.on_paper(@turn, at.minus(@hold.center), offset)
+}
+
+// The cell of the cake or the table that's under one of the paper's.
+pub fn Kitchen.under_paper(self, at: Cell) -> Cell {
+  claim if @turn == 0 { result == at.plus(@hold.center) }
+
+  turning.on_table(@turn, at).plus(@hold.center)
 }
 
 // The pile on the cake at this cell, or on the table if the cake isn't there.
@@ -201,8 +225,14 @@ fn land(edit on_cake: Piles, edit on_table: Piles, at: Cell, powder: Powder) {
 }
 
 // Lets one grain fall from the sieve above a cell, and returns false if that powder has run out.
-pub fn Kitchen.sift(edit self, powder: Powder, above: Cell, drift: Drift) -> Bool {
-  spec on_paper = above.minus((old @hold).center)
+pub fn Kitchen.sift(
+  edit self,
+  powder: Powder,
+  above: Cell,
+  drift: Drift,
+  offset: Offset = Offset {},
+) -> Bool {
+  spec on_paper = old @paper_over(above, offset)
   spec below = old @landing(above, drift)
   claim result == (old @in_sieve.of(powder) > 0)
   claim if not result { identical(self, old self) }
@@ -224,7 +254,7 @@ pub fn Kitchen.sift(edit self, powder: Powder, above: Cell, drift: Drift) -> Boo
   }
 
   if @in_sieve.of(powder) == 0 { return false }
-  at = above.minus(@hold.center)
+  at = @paper_over(above, offset)
   if @stencil.is_solid(at) {
     @stencil.add(at, powder)
   } else {
@@ -317,7 +347,7 @@ pub fn Kitchen.slide(edit self, from: Cell, toward: Cell, drift: Drift) -> Slide
 
   claim if result is :fell(above, onto) {
     not @stencil.is_solid(stop)
-      and above == stop.plus(@hold.center)
+      and above == (old self).under_paper(stop)
       and onto == (old self).landing(above, drift)
   }
 
@@ -330,7 +360,7 @@ pub fn Kitchen.slide(edit self, from: Cell, toward: Cell, drift: Drift) -> Slide
     return :slid
   }
 
-  above = end.plus(@hold.center)
+  above = @under_paper(end)
   onto = @landing(above, drift)
   @spill(from, onto)
   :fell(above, onto)
@@ -371,7 +401,7 @@ pub fn Kitchen.soak(edit self, at: Cell) {
 // drops straight down.
 pub fn Kitchen.cut(edit self, at: Cell, margin: stencil.Margin) {
   spec was = old self
-  spec below = at.plus(was.hold.center)
+  spec below = was.under_paper(at)
   claim every other: Cell {
     @stencil.is_solid(other) == (was.stencil.is_solid(other) and (other != at or margin > 0))
   }
@@ -391,16 +421,16 @@ pub fn Kitchen.cut(edit self, at: Cell, margin: stencil.Margin) {
     invariant @pile(below) + @stencil.pile(at).reversed()
       == was.pile(below) + was.stencil.pile(at).reversed()
 
-    @spill(at, at.plus(@hold.center))
+    @spill(at, @under_paper(at))
   }
 
   @stencil.trim(at, margin)
 }
 
-// Takes a new sheet of paper, unless there's still powder on the old one.
+// Takes a new sheet of paper, which isn't turned, unless there's still powder on the old one.
 pub fn Kitchen.change_stencil(edit self, margin_at: fn(Cell) -> stencil.Margin) -> Bool {
   claim result == every powder: Powder { (old @stencil).load.tally.of(powder) == 0 }
-  claim if not result { identical(self, old self) }
+  claim if result { @turn == 0 } else { identical(self, old self) }
   claim if result {
     every at: Cell {
       @stencil.is_solid(at) == (stencil.cells.has(at) and margin_at(at) > 0)
@@ -408,7 +438,7 @@ pub fn Kitchen.change_stencil(edit self, margin_at: fn(Cell) -> stencil.Margin) 
   }
 
   if Powder.all.any(powder => @stencil.load.tally.of(powder) != 0) { return false }
-  @stencil = Stencil(margin_at)
+  (@stencil, @turn) = (Stencil(margin_at), 0)
   true
 }
 

@@ -22,6 +22,33 @@ test "the holes move with the stencil" {
   expect room.pile(from_center(0, 0)) == [:sugar] and room.stencil.pile(cell(20, -5)) == [:sugar]
 }
 
+test "the holes and the load turn with the stencil, about its own center" {
+  var room = slotted_kitchen()
+  room.move_stencil(Hold { center: from_center(-10, 5), height: cake_height })
+  pour(edit room, :cocoa, from_center(20, 5), 1)
+  room.turn_stencil(90)
+  for at in [from_center(-10, 20), from_center(5, 5), from_center(-10, 35)] {
+    pour(edit room, :sugar, at, 1)
+  }
+
+  expect room.pile(from_center(-10, 20)) == [:sugar] and room.on_cake.tally.total() == 1
+  expect room.stencil.pile(cell(0, -15)) == [:sugar]
+  expect room.stencil.pile(cell(30, 0)) == [:cocoa, :sugar]
+}
+
+test "a grain that slides or is cut off turned paper falls from where the paper is" {
+  var room = slotted_kitchen()
+  pour(edit room, :sugar, from_center(0, 0), 1)
+  pour(edit room, :cocoa, from_center(60, 0), 1)
+  room.turn_stencil(-30)
+  room.cut(cell(60, 0), 0)
+  expect room.pile(from_center(52, -30)) == [:cocoa]
+
+  room.move_stencil(Hold { ..room.hold, tilt: 30 })
+  slot = from_center(9, -5)
+  expect room.slide(cell(0, 0), cell(40, 0), Drift {}) == :fell(slot, slot)
+}
+
 test "a grain drifts only as far as the stencil's height allows" {
   var room = slotted_kitchen()
   (slot, drift) = (from_center(15, 0), Drift { x: 1000, y: -500 })
