@@ -8,6 +8,7 @@ import ./baking/sheet { NamedSheet }
 import ./baking/words { Words }
 import ./picture/view { View }
 import ./rules/kitchen { Kitchen }
+import ./rules/turning { Turn }
 import ./visitor { Tool, Visitor }
 import ./world { World }
 
@@ -20,6 +21,7 @@ pub type Request =
   | toggle_repeat
   | hold_at_height(Int)
   | hold_at_tilt(Int)
+  | turn_to(Turn)
   | run(Errand)
   | toggle_baker
 
@@ -98,6 +100,7 @@ pub fn Game.handle(edit self, request: Request) {
     :toggle_repeat => @visitor.is_repeating = not @visitor.is_repeating
     :hold_at_height(raise) => @hold_at_height(F32(raise))
     :hold_at_tilt(tilt) => @hold_at_tilt(F32(tilt))
+    :turn_to(turn) => @turn_to(turn)
     :run(errand) => @run(errand)
     :toggle_baker => {
       was_on_duty = @baker.is_on_duty
@@ -117,6 +120,11 @@ fn Game.hold_at_height(edit self, raise: F32) {
 fn Game.hold_at_tilt(edit self, tilt: F32) {
   if not @baker.is_on_errand() { @call_off() }
   if not @baker.has_paper_on_errand() { @world.hand.goal.lean = downhill * tilt }
+}
+
+fn Game.turn_to(edit self, turn: Turn) {
+  if not @baker.is_on_errand() { @call_off() }
+  if not @baker.has_paper_on_errand() { @world.turn_paper(turn) }
 }
 
 // Stops whatever the baker or the pointer is doing.

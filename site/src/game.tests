@@ -1,4 +1,5 @@
-import shading { Vec3, vec3 }
+import math { tau }
+import shading { Vec3, direction, floor, vec3 }
 import ./baking/message { Message }
 import ./baking/sheet { Sheet }
 import ./motion/dice { Dice }
@@ -9,6 +10,7 @@ import ./rules/kitchen { Hold, supply, table_cells }
 import ./rules/piles { Piles }
 import ./rules/powder { Powder }
 import ./rules/samples { holes_in, patches, roundness }
+import ./rules/stencil
 
 fn Game.run_for(edit self, steps: Int) {
   for _ in 0..steps { @step() }
@@ -381,6 +383,7 @@ test "whatever the visitor does in the middle of whatever the baker does, every 
       :choose(luck.pick([Tool.knife, :hand, :sieve(:sugar), :sieve(:matcha)])),
       :hold_at_tilt(luck.below(27)),
       :hold_at_height(luck.below(51)),
+      :turn_to(luck.below(361) - 180),
       :run(luck.pick([
         Errand.dust_all_over,
         :lift_or_lay,
@@ -531,12 +534,13 @@ test "an errand or a slider takes over at once from a baker who's on duty" {
   var game = Game(1)
   game.run_for(each(0, 70, 200))
   expect Readout.of(game).can_tilt
-  request = each(Request.run(:sweep), :hold_at_height(30), :hold_at_tilt(9))
+  request = each(Request.run(:sweep), :hold_at_height(30), :hold_at_tilt(9), :turn_to(-20))
   game.handle(request)
   expect not game.baker.is_on_duty and game.baker.waiting.is_empty()
   expect match request {
     :hold_at_height(_) => not game.baker.is_busy() and game.world.hand.goal.raise == 30
     :hold_at_tilt(_) => not game.baker.is_busy() and game.world.hand.goal.tilt() == 9
+    :turn_to(_) => not game.baker.is_busy() and game.world.room.turn == -20
     else => game.baker.doing(game.world) == "Sweeping the table into the sieves"
   }
 }
@@ -578,7 +582,7 @@ test "every errand is done whole, however the sliders are moved during it" {
   set_time_limit(5m)
   var game = if each(true, false) { loaded() } else { stopped() }
   errand = each(Errand.dust_all_over, :lift_or_lay, :new_stencil(:wreath), :sweep, :new_cake)
-  var undisturbed = copy game, luck = Dice(1)
+  var undisturbed = copy game, luck = Dice(1), other_luck = Dice(2)
   undisturbed.run_errand(errand)
 
   game.handle(:run(errand))
@@ -587,7 +591,12 @@ test "every errand is done whole, however the sliders are moved during it" {
     if luck.chance(0.1) {
       (was, is_handling_paper) = (game.world.hand.goal, game.is_handling_paper())
       (height, tilt) = (luck.below(51), luck.below(8))
-      for request in [Request.hold_at_height(height), :hold_at_tilt(tilt)] { game.handle(request) }
+      (turn, turn_was) = (other_luck.below(361) - 180, game.world.room.turn)
+      for request in [Request.hold_at_height(height), :hold_at_tilt(tilt), :turn_to(turn)] {
+        game.handle(request)
+      }
+
+      expect game.world.room.turn == if is_handling_paper { turn_was } else { turn }
       (goal, shown) = (game.world.hand.goal, Readout.of(game))
       expect game.baker.is_busy() and shown.height == height and shown.can_tilt != is_handling_paper
       expect if is_handling_paper {
@@ -910,4 +919,169 @@ test "a sheet is named for what was cut in it" {
     game.run_errand(errand)
     expect game.keep().name == name
   }
+}
+
+// ## Turning
+
+// Blank paper lies on the board, and the knife cuts only where it is.
+fn ready_for_one_cut() -> Game {
+  var game = ready_to_cut()
+  game.handle(:toggle_repeat)
+  game
+}
+
+fn Game.hold_knife(edit self, at: Vec2) {
+  @point_on_board(at)
+  @handle(:press)
+  @run_for(60)
+  @handle(:release)
+}
+
+// Lays the sheet, dusts it and lifts it.
+fn Game.print(edit self) {
+  for errand in [Errand.lift_or_lay, :dust_all_over, :lift_or_lay] { @run_errand(errand) }
+  expect @world.take_verdict() == some(:crisp)
+}
+
+fn middle_of(cells: [Cell]) -> Vec2 {
+  point_of(cell(cells.sum(at => at.x), cells.sum(at => at.y))) / F32(cells.size)
+}
+
+fn turned(at: Vec2, degrees: Int) -> Vec2 { at.rotate(direction(F32(degrees) * tau / 360)) }
+
+test "a hole that's cut to the right prints one round spot, where the turn has taken it" {
+  set_time_limit(120s)
+  (turn, wanted) = each((90, vec2(0, 60)), (-30, vec2(52, -30)))
+  var game = ready_for_one_cut()
+  game.hold_knife(vec2(60, 0))
+  game.handle(:turn_to(turn))
+  game.print()
+
+  [spot] = patches(
+    Grid.around(cell(0, 0), 130),
+    at => at.is_within(128) and game.depth_at(at) > 0,
+    corners_count: true,
+  ) else panic("not one spot")
+  expect (middle_of(spot) - wanted).length() < 0.5
+  expect spot.size > 190 and spot.all(at => (point_of(at) - wanted).length() < 10.5)
+}
+
+// Where a powder lies on the cake, inside the ring of fruit, once that's been turned by this much.
+fn Game.grains_of(self, powder: Powder, turn: Int = 0) -> List<Vec2> {
+  middle = Grid.around(cell(0, 0), 95)
+  List
+    .filled_by(middle.size(), index => middle.cell_at(index))
+    .filter(at => at.is_within(95))
+    .flat_map(
+      at => @world.room.pile(at.plus(cell(-168, 24)))
+        .filter(grain => grain == powder)
+        .map(_ => turned(point_of(at), turn))
+    )
+}
+
+// The thousandths of these places that are within this reach of a hole's edge as it's drawn, which
+// is by blending the margins of the cells around. Those tell nothing beyond 2.
+fn Game.share_by_holes(self, places: [Vec2], reach: F32) -> Int {
+  near = places.count(place => {
+    margin = [cell(0, 0), cell(1, 0), cell(0, 1), cell(1, 1)].sum(corner => {
+      at = cell_of(place.map(floor)).plus(corner)
+      weight = vec2(1, 1) - (place - point_of(at)).abs()
+      F32(@world.room.stencil.margins[stencil.cells.index_of(at)]) * weight.x * weight.y
+    })
+
+    margin <= reach * F32(stencil.margin_per_cell)
+  })
+
+  near * 1000 / places.size
+}
+
+test "a second color through the turned doily is the first one turned, and is as crisp" {
+  set_time_limit(240s)
+  var game = stopped()
+  game.print()
+  sugar = game.grains_of(:sugar)
+  for request in [Request.turn_to(15), :choose(:sieve(:raspberry))] { game.handle(request) }
+  game.print()
+
+  raspberry = game.grains_of(:raspberry, turn: -15)
+  expect (raspberry.size - sugar.size).abs() < sugar.size / 50
+  expect game.share_by_holes(sugar, 1.5) >= 995 and game.share_by_holes(raspberry, 1.5) >= 995
+  expect game.share_by_holes(game.grains_of(:raspberry), 1.5) < 800
+
+  // The cake's cells no longer line up with the paper's, which costs a small part of a millimeter.
+  expect game.share_by_holes(raspberry, 0.75) >= game.share_by_holes(sugar, 0.5)
+}
+
+test "a hole opens under the knife on turned paper, and turns back with it" {
+  var game = ready_for_one_cut()
+  game.handle(:turn_to(40))
+  game.hold_knife(vec2(60, 0))
+  game.step()
+  [hole] = holes_in(game.world.room.stencil) else panic("not one hole")
+  expect (middle_of(hole.map(at => game.world.room.under_paper(at))) - vec2(176 + 60, 24)).length()
+    < 0.5
+  expect game.world.knife is some(tip) and (tip - middle_of(hole)).length() < 0.5
+
+  game.handle(:turn_to(0))
+  expect (
+    middle_of(hole.map(at => game.world.room.under_paper(at))) - vec2(176 + 46, 24 - 39)
+  ).length() < 1
+}
+
+test "at any turn, tilt and window, the knife cuts along the path that it's dragged on" {
+  var game = ready_for_one_cut(), luck = Dice(u32(each(1..=4)))
+  game.view = View(each(vec2(1280, 800), vec2(390, 800)))
+  turn = luck.below(361) - 180
+  for request in [Request.turn_to(turn), :hold_at_tilt(luck.below(27))] { game.handle(request) }
+  game.run_for(90)
+  path = [vec2(30, -90), vec2(100, 20)]
+  for index, at in path {
+    game.point_at(Vec3.of(board_center + at, game.world.hand.pose.height_over(board_center + at)))
+    if index == 0 { game.handle(:press) }
+    game.step()
+  }
+
+  [slit] = holes_in(game.world.room.stencil) else panic("not one slit")
+  expect path.all(at => slit.has(cell_of(turned(at, -turn))))
+  expect (turned(middle_of(slit), turn) - vec2(65, -35)).length() < 1
+}
+
+test "turned paper leans as it would unturned, by the slider or in the hand" {
+  requests = each([Request.hold_at_tilt(20), :release], [Request.choose(:hand), :press])
+  holds = [0, 90, -135].map(turn => {
+    var game = stopped()
+    game.handle(:turn_to(turn))
+    game.point_on_board(vec2(130, 0))
+    for request in requests { game.handle(request) }
+    game.run_for(90)
+    game.world.room.hold
+  })
+
+  expect holds[0].tilt >= 3 and holds.all(hold => hold == holds[0])
+}
+
+test "the sheet keeps its turn until it's changed, and a new one starts unturned" {
+  set_time_limit(240s)
+  var game = loaded()
+  game.handle(:turn_to(45))
+  game.drag_to_board(130)
+  for errand in [Errand.lift_or_lay, :lift_or_lay, :new_cake, :sweep, :keep] {
+    game.run_errand(errand)
+    expect game.world.room.turn == 45
+  }
+
+  game.run_errand(each(Errand.new_stencil(:hearts), :new_stencil(:blank), writing("Ana")))
+  expect game.world.room.turn == 0
+}
+
+test "a baker who's put on duty changes a turned sheet for one that isn't, and never turns it" {
+  set_time_limit(120s)
+  var game = stopped()
+  for request in [Request.turn_to(45), :toggle_baker] { game.handle(request) }
+  for _ in 0..900 {
+    game.step()
+    expect game.world.room.turn == if game.world.sheet_name == "My doily" { 45 } else { 0 }
+  }
+
+  expect game.world.room.turn == 0 and game.world.room.on_cake.tally.total() > 0
 }

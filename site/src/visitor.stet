@@ -5,6 +5,7 @@ import ./baking/baker { Baker }
 import ./baking/chores { carrying_raise }
 import ./baking/cutting { Nick, Stroke }
 import ./motion/hand { Pose, within_reach }
+import ./motion/places { to_paper }
 import ./motion/sieves
 import ./picture/view { View }
 import ./rules/powder { Powder }
@@ -63,7 +64,7 @@ pub fn Visitor.point(edit self, edit world: World, view: View, place: Vec2?) {
   @pointer = place
   seen = place else return
   match @grasp {
-    :cutting(_) => @cut_to(edit world, plane_under(world.hand.pose, view, seen))
+    :cutting(_) => @cut_to(edit world, knife_under(world, view, seen))
     :carrying(grabbed, at) =>
       world.hand.goal.at = within_reach(at + view.unproject(seen - grabbed, 0))
     :shaking => @spot = place_under(world, view, seen)
@@ -87,9 +88,10 @@ pub fn Visitor.press(edit self, edit world: World, edit baker: Baker, view: View
   }
 
   paper = world.hand.pose
-  on_paper = paper_under(paper, view, seen) else return
+  from_center = paper_under(paper, view, seen) else return
   baker.ask(edit world, [])
   if @tool == :knife {
+    on_paper = knife_under(world, view, seen)
     @grasp = :cutting(Nick { at: on_paper, radius: slit_radius })
     @cut_to(edit world, on_paper)
   } else {
@@ -97,7 +99,7 @@ pub fn Visitor.press(edit self, edit world: World, edit baker: Baker, view: View
     world.hand.goal = Pose {
       at: paper.at,
       raise: max(@raise, carrying_raise),
-      lean: on_paper * (-sag / paper_radius),
+      lean: from_center * (-sag / paper_radius),
     }
   }
 }
@@ -140,10 +142,10 @@ pub fn Visitor.step(edit self, edit world: World, baker: Baker, view: View) {
 
   match @grasp {
     :cutting(_) =>
-      @cut_to(edit world, plane_under(world.hand.pose, view, seen), widening: widening_each_step)
+      @cut_to(edit world, knife_under(world, view, seen), widening: widening_each_step)
     :carrying(_, _) => {}
     else => world.knife = if @tool == :knife {
-      paper_under(world.hand.pose, view, seen)
+      paper_under(world.hand.pose, view, seen).map(_ => knife_under(world, view, seen))
     } else {
       none
     }
@@ -198,6 +200,11 @@ fn plane_under(paper: Pose, view: View, seen: Vec2) -> Vec2 {
 fn paper_under(paper: Pose, view: View, seen: Vec2) -> Vec2? {
   at = plane_under(paper, view, seen)
   if at.length() <= paper_radius { at } else { none }
+}
+
+// The knife goes by the paper's own cells, which turn with it.
+fn knife_under(world: World, view: View, seen: Vec2) -> Vec2 {
+  plane_under(world.hand.pose, view, seen).rotate(to_paper(world.room.turn))
 }
 
 // The place on the paper, the cake or the table that's drawn at this point.
