@@ -44,8 +44,10 @@ label.tall input { margin: 0.15rem 0; }
 .swatch.cocoa { background: #86502f; }
 .swatch.matcha { background: #93b548; }
 
-.sliders { display: flex; align-items: start; gap: 1.2rem; font-size: 0.75rem; }
+/* Turn has 361 stops, so it takes whatever room is spare. */
+.sliders { display: flex; flex: auto; align-items: start; gap: 1.2rem; max-width: 34rem; font-size: 0.75rem; }
 .sliders label { width: 8rem; gap: 0.1rem; font-size: inherit; white-space: nowrap; }
+.sliders .turn { flex: auto; width: 6.5rem; }
 .sliders input { width: 100%; height: 1.2rem; min-height: 0; margin: 0; }
 .sliders b { font-variant-numeric: tabular-nums; }
 
@@ -75,12 +77,20 @@ dialog h2:focus { outline: none; }
 .words .refusal { min-height: 3em; font-size: 0.85rem; overflow-wrap: anywhere; }
 
 /* On a small laptop, the controls close up to stay in one row. */
-@media (max-width: 95rem) {
+@media (max-width: 105rem) {
   .controls { column-gap: 0.6rem; }
   .baker { width: 9.6rem; }
   .tall { min-width: 3.3rem; padding: 0 0.35rem; }
   .sliders { gap: 0.7rem; }
   .sliders label { width: 6.2rem; }
+}
+
+@media (max-width: 88rem) {
+  .controls { column-gap: 0.4rem; }
+  .baker { width: 8.6rem; padding: 0; font-size: 0.8rem; }
+  .tall { min-width: 2.9rem; padding: 0 0.25rem; }
+  .sliders { gap: 0.5rem; }
+  .sliders label { width: 5.5rem; }
 }
 
 /* A tall window has no free corner, so the heading gets a row of its own. */
@@ -98,7 +108,7 @@ dialog h2:focus { outline: none; }
   .heading .muted { display: none; }
   .controls { gap: 0 0.6rem; padding: 0.25rem; }
   .tall { min-width: 2.9rem; height: 2.8rem; gap: 0.1rem; padding: 0 0.1rem; font-size: 0.68rem; }
-  .sliders { gap: 0.6rem; }
+  .sliders { gap: 0.6rem; padding: 0 0.25rem; }
   .tools, .errands { order: -1; }
   .sliders label { width: 5.5rem; }
   .baker { width: 8.2rem; padding: 0; font-size: 0.8rem; }

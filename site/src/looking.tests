@@ -15,6 +15,19 @@ pub fn open_kitchen(width: Int = 800, height: Int = 600) -> BrowserTab {
   tab
 }
 
+// The baker has stopped, and the doily is on the board.
+pub fn open_stopped(width: Int = 800, height: Int = 600) -> BrowserTab {
+  tab = open_kitchen(width, height)
+  tab.press("b")
+  wait(100ms)
+  tab
+}
+
+pub fn choose(tab: BrowserTab, item: Str) {
+  tab.click("New stencil")
+  tab.click(item)
+}
+
 pub fn point_at(tab: BrowserTab, place: Vec3) {
   (x, y) = pixel_of(tab, place)
   tab.point_at(css("canvas"), x, y)

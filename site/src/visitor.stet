@@ -141,8 +141,7 @@ pub fn Visitor.step(edit self, edit world: World, baker: Baker, view: View) {
   }
 
   match @grasp {
-    :cutting(_) =>
-      @cut_to(edit world, knife_under(world, view, seen), widening: widening_each_step)
+    :cutting(_) => @cut_to(edit world, knife_under(world, view, seen), widening: widening_each_step)
     :carrying(_, _) => {}
     else => world.knife = if @tool == :knife {
       paper_under(world.hand.pose, view, seen).map(_ => knife_under(world, view, seen))

@@ -32,7 +32,7 @@ pub const commands: List<Command<Shortcut>> = [
 pub view Controls(on.words, on.help) {
   <footer class="controls">
     <Tools/>
-    <div class="sliders"><HeightSlider/><TiltSlider/></div>
+    <div class="sliders"><HeightSlider/><TiltSlider/><TurnSlider/></div>
     <Errands on.words={on.words()}/>
     <div class="group">
       <button class="primary baker" on.click={send(:toggle_baker)}>
@@ -127,6 +127,21 @@ view TiltSlider() {
         ></span>
       }
     </span>
+  </label>
+}
+
+view TurnSlider() {
+  <label class="turn">
+    <span>"Turn " <b id="turn">"{session.latest.turn}°"</b></span>
+    <input
+      type="range"
+      aria-label="Turn"
+      min="-180"
+      max="180"
+      value={session.latest.turn}
+      disabled={not session.latest.can_tilt}
+      on.input={send(:turn_to(value))}
+    />
   </label>
 }
 

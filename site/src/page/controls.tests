@@ -236,7 +236,7 @@ test "the help lists the keys and the limits" {
 test "on a laptop, the controls stay in one row" {
   set_time_limit(120s)
   tab = open_kitchen()
-  for width in [1280, 1366, 1440, 1536] {
+  for width in [1280, 1366, 1410, 1440, 1536, 1690, 1920] {
     tab.resize(width, 800)
     expect tab.bounding_box(css(".controls")).height < 80
   }

@@ -3,18 +3,11 @@ import shading { vec3 }
 import test_tabs { BrowserTab, becomes_true, css, wait }
 import ../baking/sheet { Sheet }
 import ../looking {
-  hold_over, is_chocolate, is_paper, is_wood, ledger, look, open_kitchen, status, wait_for_errand,
+  choose, hold_over, is_chocolate, is_paper, is_wood, ledger, look, open_stopped, status,
+  wait_for_errand,
 }
 
 with test_tabs
-
-// The baker has stopped, and the doily is on the board.
-fn open_stopped(width: Int = 800, height: Int = 600) -> BrowserTab {
-  tab = open_kitchen(width, height)
-  tab.press("b")
-  wait(100ms)
-  tab
-}
 
 fn cut_words(tab: BrowserTab, typed: Str) {
   tab.press("w")
@@ -32,11 +25,6 @@ fn names(tab: BrowserTab) -> List<Text> {
   found = tab.texts(css(".kept span"))
   tab.press("escape")
   found
-}
-
-fn choose(tab: BrowserTab, item: Str) {
-  tab.click("New stencil")
-  tab.click(item)
 }
 
 fn reload(tab: BrowserTab) {

@@ -4,6 +4,7 @@ import ../baking/facing { Facing }
 import ../game { Game }
 import ../rules/kitchen { Kitchen }
 import ../rules/powder { Tally }
+import ../rules/turning { Turn }
 import ../visitor { Tool }
 import ../world { Verdict }
 
@@ -17,6 +18,7 @@ pub table Whereabouts | title: Str {
 
 // `waiting` counts the errands that haven't begun, and `grains` has a count for each of the
 // Whereabouts. The stencil is tilted by `tilt` just now, and is on its way to `wanted_tilt`.
+// It can be turned whenever it can be tilted.
 pub data Readout {
   status: Text = "Warming the oven",
   waiting: Int = 0,
@@ -28,6 +30,7 @@ pub data Readout {
   height: Int = 0,
   tilt: Int = 0,
   wanted_tilt: Int = 0,
+  turn: Turn = 0,
   can_tilt: Bool = true,
   facing: Facing = :wide,
   folds: Int = 6,
@@ -46,6 +49,7 @@ pub fn Readout.of(game: Game) -> Readout {
     height: round(height_to_show(game)).to_int_clamped(),
     tilt: room.hold.tilt,
     wanted_tilt: holder.goal.tilt(),
+    turn: room.turn,
     can_tilt: not game.baker.has_paper_on_errand(),
     facing: game.view.facing(),
     folds: game.world.folds,

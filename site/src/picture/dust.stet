@@ -57,8 +57,16 @@ fn Dust.texel_at(self, at: Vec2) -> Rgba {
   if 0 <= uv.x <= 1 and 0 <= uv.y <= 1 { @texture.sample(uv) } else { transparent }
 }
 
-// The color of a surface with this powder on it. `slope` is the surface's own.
-pub fn Dust.over(self, surface: Rgb, at: Vec2, slope: Vec2, sun: F32) -> Rgb {
+// The color of a surface with this powder on it. `slope` is the surface's own. A surface that's
+// turned is still lit from the window's side.
+pub fn Dust.over(
+  self,
+  surface: Rgb,
+  at: Vec2,
+  slope: Vec2,
+  sun: F32,
+  to_table: Vec2 = vec2(1, 0),
+) -> Rgb {
   here = @texel_at(at)
   if here.a < 0.01 { return surface }
 
@@ -70,7 +78,7 @@ pub fn Dust.over(self, surface: Rgb, at: Vec2, slope: Vec2, sun: F32) -> Rgb {
   ahead = vec2(@texel_at(at + vec2(1.5, 0)).a, @texel_at(at + vec2(0, 1.5)).a)
   rise = (ahead - here.a) / (2.2 * F32(grains_per_cell))
   root = here.rgb() / here.a
-  powder = lit(root * root, normal_of(slope + rise), sun) * (1.04 + grit * 0.1)
+  powder = lit(root * root, normal_of(slope + rise.rotate(to_table)), sun) * (1.04 + grit * 0.1)
   mixed = surface.map(sqrt).mix(powder.map(sqrt), cover)
   mixed * mixed
 }

@@ -3,7 +3,9 @@ import gpu
 import graphics { Frame, Sampler, Texture }
 import shading { Quad, Rgba, Vec2, Vec3, log2, noise, rgba, saturate, srgb, transparent, vec2 }
 import ../motion/hand { Pose }
+import ../motion/places { to_paper, to_table }
 import ../rules/stencil { Stencil, cells, margin_per_cell }
+import ../rules/turning { Turn }
 import ./dust { Dust }
 import ./light { lit, normal_of, shadow_slant }
 import ./view { View }
@@ -14,9 +16,17 @@ const corner = vec2(F32(cells.left), F32(cells.top)) - 0.5
 const width = F32(cells.width)
 
 // `shape` has a pixel for each cell. Its red is the margin, and its green says whether it's solid.
-pub data Paper { center: Vec3, slope: Vec2, shape: Texture, opacity: F32 }
+// `slope` goes by the table's directions, and the next two rotate between those and the paper's.
+pub data Paper {
+  center: Vec3,
+  slope: Vec2,
+  to_table: Vec2,
+  to_paper: Vec2,
+  shape: Texture,
+  opacity: F32,
+}
 
-pub fn Paper.new(edit frame: Frame, sheet: Stencil, pose: Pose, opacity: F32) -> Paper {
+pub fn Paper.new(edit frame: Frame, sheet: Stencil, pose: Pose, turn: Turn, opacity: F32) -> Paper {
   margins = gpu.Buffer.of(sheet.margins)
   shape = frame.render_to_texture(
     cells.width,
@@ -31,20 +41,30 @@ pub fn Paper.new(edit frame: Frame, sheet: Stencil, pose: Pose, opacity: F32) ->
     }),
   )
 
-  Paper { center: pose.center(), slope: pose.slope(), shape, opacity }
+  Paper {
+    center: pose.center(),
+    slope: pose.slope(),
+    to_table: to_table(turn),
+    to_paper: to_paper(turn),
+    shape,
+    opacity,
+  }
 }
 
 pub fn Paper.quad(self, view: View) -> Quad {
   Quad {
-    center: view.project(@center - Vec3.of(vec2(0.5, 0.5), 0)),
-    across: view.project(Vec3.of(vec2(1, 0), @slope.x) * (width / 2)),
-    down: view.project(Vec3.of(vec2(0, 1), @slope.y) * (width / 2)),
+    center: view.project(@center - Vec3.of(vec2(0.5, 0.5).rotate(@to_table), 0)),
+    across: view.project(@from_center(vec2(1, 0)) * (width / 2)),
+    down: view.project(@from_center(vec2(0, 1)) * (width / 2)),
   }
 }
 
-pub fn Paper.place_of(self, on_paper: Vec2) -> Vec3 {
-  @center + Vec3.of(on_paper, @slope.dot(on_paper))
+fn Paper.from_center(self, on_paper: Vec2) -> Vec3 {
+  offset = on_paper.rotate(@to_table)
+  Vec3.of(offset, @slope.dot(offset))
 }
+
+pub fn Paper.place_of(self, on_paper: Vec2) -> Vec3 { @center + @from_center(on_paper) }
 
 pub fn Paper.place_at(self, uv: Vec2) -> Vec3 { @place_of(corner + uv * width) }
 
@@ -53,10 +73,11 @@ pub fn Paper.color_at(self, view: View, uv: Vec2, load: Dust, sun: F32) -> Rgba 
   margin = @shape.sample(uv).r
 
   // The cut edges that face the window are bright, and the others are dark.
-  bevel = margin - @shape.sample(uv - shadow_slant * (1.6 / width)).r
+  bevel = margin - @shape.sample(uv - shadow_slant.rotate(@to_paper) * (1.6 / width)).r
   fibers = noise(at * 0.9) * 0.05 + noise(at / 19) * 0.06
   bare = lit(tint * (0.92 + fibers), normal_of(@slope), sun)
-  color = load.over(bare, at, @slope, sun) * (1 + bevel * saturate(1.3 - margin) * 0.55)
+  color = load.over(bare, at, @slope, sun, to_table: @to_table)
+    * (1 + bevel * saturate(1.3 - margin) * 0.55)
   color.with_alpha(view.coverage(-margin * 1.3) * @opacity)
 }
 
@@ -65,7 +86,7 @@ pub fn Paper.color_at(self, view: View, uv: Vec2, load: Dust, sun: F32) -> Rgba 
 pub fn Paper.sun_past(self, place: Vec3) -> F32 {
   offset = place.xy() - @center.xy()
   gap = max(@center.z + @slope.dot(offset) - place.z, 0)
-  uv = (offset - shadow_slant * (gap * 0.6) - corner) / width
+  uv = ((offset - shadow_slant * (gap * 0.6)).rotate(@to_paper) - corner) / width
   within = saturate((0.5 - (uv - 0.5).length()) * width / (3 + gap * 0.15) + 0.4)
   1 - @shape.sample(uv, log2(1 + min(gap, 70) * 0.09)).g * within * @opacity * 0.8
 }

@@ -35,7 +35,13 @@ pub fn draw(world: World, view: View, canvas: HTMLCanvasElement) {
   var frame = Frame(canvas)
   stage = Stage {
     view,
-    paper: Paper(edit frame, world.room.stencil, world.hand.pose, 1 - world.paper_away.amount),
+    paper: Paper(
+      edit frame,
+      world.room.stencil,
+      world.hand.pose,
+      world.room.turn,
+      1 - world.paper_away.amount,
+    ),
     sieves: world.sieves.places,
   }
 
