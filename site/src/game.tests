@@ -846,8 +846,9 @@ fn Game.knife_hole(edit self, at: Vec2) {
 
 // Each cell that isn't paper, counted toward the right of the screen and down it.
 fn Game.holes_on_screen(self) -> Set<Cell> {
-  Set.of(holes_in(@world.room.stencil).flat_map(hole => hole.map(at => {
-    cell_of(vec2(point_of(at).dot(@view.right), point_of(at).dot(@view.near)))
+  Set.of(holes_in(@world.room.stencil).flat_map(hole => hole.map(on_paper => {
+    at = turned(point_of(on_paper), @world.room.turn)
+    cell_of(vec2(at.dot(@view.right), at.dot(@view.near)))
   })))
 }
 
@@ -1084,4 +1085,21 @@ test "a baker who's put on duty changes a turned sheet for one that isn't, and n
   }
 
   expect game.world.room.turn == 0 and game.world.room.on_cake.tally.total() > 0
+}
+
+test "a sheet that's kept at a slant comes back at it, in either window, whatever the turn by then" {
+  set_time_limit(120s)
+  windows = [vec2(1280, 800), vec2(390, 800)]
+  var game = stopped()
+  game.view = View(each(windows))
+  game.run_errand(writing("ANA"))
+  turn = each(0, -25)
+  game.handle(:turn_to(turn))
+  (holes, kept) = (game.holes_on_screen(), game.keep())
+
+  game.handle(:turn_to(70))
+  game.view = View(each(windows))
+  game.run_errand(:reuse(kept))
+  has_the_same_holes = game.holes_on_screen() == holes
+  expect has_the_same_holes and Readout.of(game).turn == turn
 }

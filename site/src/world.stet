@@ -124,8 +124,9 @@ pub fn World.take_new_sheet(edit self) -> Bool {
 
 // The same for a sheet that was kept, which is put the way up that it was.
 pub fn World.take_kept_sheet(edit self, kept: NamedSheet, facing: Facing) -> Bool {
-  // It has just the holes that it had, and it's bare.
+  // It has just the holes and the turn that it had, and it's bare.
   claim result == every powder: Powder { (old @room).stencil.load.tally.of(powder) == 0 }
+  claim if result { @room.turn == kept.turn }
   claim if result {
     every at: Cell {
       if stencil.cells.has(at) {
@@ -139,18 +140,21 @@ pub fn World.take_kept_sheet(edit self, kept: NamedSheet, facing: Facing) -> Boo
   }
 
   if not @room.change_stencil(at => kept.paper.margin(facing.upright(at))) { return false }
+  @room.turn_stencil(kept.turn)
   @sheet_name = kept.name
   true
 }
 
 pub fn World.keep_sheet(edit self, facing: Facing) {
-  // It copies just the holes that there are, and moves neither the paper nor any grain.
+  // It copies just the holes and the turn that there are, and moves neither the paper nor any
+  // grain.
   claim identical(@room, old @room) and identical(@hand, old @hand)
-  claim @copies.last() is some(kept) and every seen: Cell {
+  claim @copies.last() is some(kept) and kept.turn == @room.turn and every seen: Cell {
     kept.paper.is_solid(seen) == @room.stencil.is_solid(facing.on_paper(seen))
   }
 
-  @copies.push(NamedSheet { name: @sheet_name, paper: Sheet.of(@room.stencil, facing) })
+  paper = Sheet.of(@room.stencil, facing)
+  @copies.push(NamedSheet { name: @sheet_name, paper, turn: @room.turn })
 }
 
 // Each copy is given once.

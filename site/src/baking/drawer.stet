@@ -2,12 +2,13 @@
 import codec
 import crc
 import json { Json }
+import ../rules/turning { Turn }
 import ./sheet { NamedSheet, Sheet }
 
 pub const capacity = 8
 
 // A later one has a higher `serial`. `holes` is the sheet's bytes in base64.
-pub data Entry { serial: Int, name: Text, holes: Text, checksum: u32 }
+pub data Entry { serial: Int, name: Text, holes: Text, turn: Turn = 0, checksum: u32 }
 Entry is Json
 
 pub data Kept { key id: Text, serial: Int, sheet: NamedSheet }
@@ -17,7 +18,8 @@ pub fn contents(entries: Map<Text, Entry>) -> List<Kept> {
   var found = List<Kept>()
   for id, entry in entries {
     paper = entry.paper() else continue
-    found.push(Kept { id, serial: entry.serial, sheet: NamedSheet { name: entry.name, paper } })
+    sheet = NamedSheet { name: entry.name, paper, turn: entry.turn }
+    found.push(Kept { id, serial: entry.serial, sheet })
   }
 
   found.sort_by(kept => -kept.serial)
@@ -28,25 +30,33 @@ pub fn contents(entries: Map<Text, Entry>) -> List<Kept> {
 pub fn entry_for(sheet: NamedSheet, drawer: [Kept]) -> Entry? {
   claim (result is none) == (drawer.size >= 8)
 
-  // It's read back with just the holes that it was given.
+  // It's read back with just the holes and the turn that it was given.
   claim if result is some(entry) {
-    entry.paper() is some(paper) and paper.bytes == sheet.paper.bytes
+    entry.paper() is some(paper) and paper.bytes == sheet.paper.bytes and entry.turn == sheet.turn
   }
 
   if drawer.size >= capacity { return none }
   serial = (drawer.map(kept => kept.serial).max() else 0) + 1
   (name, holes) = (free_name(sheet.name, drawer), codec.base64(sheet.paper.bytes))
-  Entry { serial, name, holes, checksum: checksum_of(serial, name, holes) }
+  Entry {
+    serial,
+    name,
+    holes,
+    turn: sheet.turn,
+    checksum: checksum_of(serial, name, holes, sheet.turn),
+  }
 }
 
 // It's none if the entry has been damaged.
 fn Entry.paper(self) -> Sheet? {
-  if @checksum != checksum_of(@serial, @name, @holes) { return none }
+  if @checksum != checksum_of(@serial, @name, @holes, @turn) { return none }
   Sheet.from_bytes(try codec.from_base64(@holes))
 }
 
-fn checksum_of(serial: Int, name: Str, holes: Str) -> u32 {
-  crc.crc32(0, "{serial} {name} {holes}")
+// A turn of 0 adds nothing, so an entry from before sheets could be turned still has the right sum.
+fn checksum_of(serial: Int, name: Str, holes: Str, turn: Turn) -> u32 {
+  unturned = crc.crc32(0, "{serial} {name} {holes}")
+  if turn == 0 { unturned } else { crc.crc32(unturned, " {turn}") }
 }
 
 // A second ANA is called "ANA (2)". No message has a parenthesis of its own.

@@ -1,6 +1,10 @@
-// Each seed gives other holes.
+// Each seed gives other holes, and another turn.
 fn sample(name: Str, seed: Int) -> NamedSheet {
-  NamedSheet { name, paper: Sheet(at => i32((at.x * seed + at.y).floor_mod(65) - 32)) }
+  NamedSheet {
+    name,
+    paper: Sheet(at => i32((at.x * seed + at.y).floor_mod(65) - 32)),
+    turn: seed * 20,
+  }
 }
 
 fn keep(edit entries: Map<Text, Entry>, id: Str, sheet: NamedSheet) -> Bool {
@@ -41,11 +45,21 @@ test "a damaged entry is skipped, and takes no room" {
     Entry { ..good, holes: "AAAA{short}" },
     Entry { ..good, holes: "" },
     Entry { ..good, name: "N" },
+    Entry { ..good, turn: 0 },
+    Entry { ..good, turn: -good.turn },
     Entry { ..good, serial: Int.max_value() },
-    Entry { ..good, holes: short, checksum: checksum_of(good.serial, good.name, short) },
-    Entry { ..good, holes: "?", checksum: checksum_of(good.serial, good.name, "?") },
+    Entry { ..good, holes: short, checksum: checksum_of(good.serial, good.name, short, good.turn) },
+    Entry { ..good, holes: "?", checksum: checksum_of(good.serial, good.name, "?", good.turn) },
   )
 
   expect keep(edit entries, "8", sample("N8", 8))
   expect names(entries) == ["N8", "N7", "N6", "N5", "N4", "N2", "N1", "N0"]
+}
+
+test "an entry that was stored before sheets could be turned still opens, unturned" {
+  holes = codec.base64(List.filled(305 * 305, u8(129)))
+  stored = `{"serial": 3, "name": "ANA", "checksum": 1749241993, "holes": "` + holes + `"}`
+  [kept] = contents(Map.of([stored], text => ("old", json.decode<Entry>(text)))) else panic("lost")
+  is_whole = kept.sheet == NamedSheet { name: "ANA", paper: Sheet(_ => 1), turn: 0 }
+  expect is_whole
 }

@@ -1,6 +1,7 @@
 // The holes of a stencil, apart from any kitchen, and the way up that they're seen on the screen.
 import ../rules/grid { Cell, Grid }
 import ../rules/stencil { Margin, Stencil }
+import ../rules/turning { Turn }
 import ./cutting { Stroke }
 import ./facing { Facing }
 
@@ -15,7 +16,8 @@ pub const cells = Grid {
 pub type Sheet { pub readonly bytes: List<u8> }
   claim @bytes.size == cells.size()
 
-pub data NamedSheet { name: Text, paper: Sheet }
+// The holes are as they'd be at no turn, since turning them into other cells would change them.
+pub data NamedSheet { name: Text, paper: Sheet, turn: Turn = 0 }
 
 fn byte_of(margin: Margin) -> u8 { u8(margin.clamp(-128, 127) + 128) }
 

@@ -47,7 +47,11 @@ pub view KeptItems() {
     for kept in @stencils {
       <div class="kept">
         <menus.MenuItem on.click={send(:run(:reuse(kept.sheet)))}>
-          <SheetPicture paper={kept.sheet.paper} aria-hidden="true"/>
+          <SheetPicture
+            paper={kept.sheet.paper}
+            style.rotate="{kept.sheet.turn}deg"
+            aria-hidden="true"
+          />
           <span>{kept.sheet.name}</span>
         </menus.MenuItem>
         <menus.MenuItem aria-label="Throw away {kept.sheet.name}" on.click={throw_away(kept)}>

@@ -70,6 +70,20 @@ test "a kept stencil comes back after a reload, upright in a tall window, and as
   expect not is_paper(stem) and not is_paper(bar) and is_paper(under_bar) and is_paper(knifed)
 }
 
+test "a stencil that's kept at a slant is listed at it after a reload, and comes back at it" {
+  set_time_limit(960s)
+  tab = open_stopped()
+  tab.type("Turn", "-25")
+  keep(tab)
+  reload(tab)
+  expect tab.value("Turn") == "0"
+  tab.click("New stencil")
+  expect tab.attribute(css(".kept .sheet"), "style") == "rotate: -25deg;"
+  tab.click("My doily")
+  wait_for_errand(tab)
+  expect tab.value("Turn") == "-25" and tab.texts(css("#turn")) == ["-25°"]
+}
+
 test "a ninth is refused, and one that's thrown away still comes to the errand that asked for it" {
   set_time_limit(960s)
   tab = open_stopped()
