@@ -12,12 +12,16 @@ import ./page/heading { Heading }
 import ./page/session { send }
 import ./page/words_box { WordsBox }
 import ./rules/kitchen { Kitchen }
+import ./world { World }
 
 // A new kitchen would start its count outside the rules, so only a new game may make one.
 claim never uses Kitchen.new except [Game.new]
 
 // The page can't change the cake behind the game's back.
 claim never uses Kitchen.change_cake except [Game.step]
+
+// The baker never turns a sheet.
+claim never uses World.turn_paper except [Game.handle]
 
 view Page() {
   var keys = shortcuts.Listener()

@@ -92,6 +92,13 @@ pub fn Game.handle(edit self, request: Request) {
     old @baker.may_take_cake() or request is :run(:new_cake) | :toggle_baker
   }
 
+  // Only the slider turns the paper. It does so at once, unless an errand is handling it.
+  claim if request is :turn_to(turn) and not old @baker.has_paper_on_errand() {
+    @world.room.turn == turn and not @baker.is_on_duty
+  } else {
+    @world.room.turn == old @world.room.turn
+  }
+
   match request {
     :point(place) => @visitor.point(edit @world, @view, place.map(uv => @view.from_canvas(uv)))
     :press => @visitor.press(edit @world, edit @baker, @view)

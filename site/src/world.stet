@@ -43,6 +43,10 @@ pub type World {
 }
   // Only the knife takes a powder off paper that's left within its grip.
   claim every method except [cut, put_knife_down] { @room.keeps_gripped_load(old @room) }
+  // A sheet keeps its turn however it's moved, and whatever becomes of the cake.
+  claim every method except [turn_paper, take_new_sheet, take_kept_sheet] {
+    @room.turn == old @room.turn
+  }
 
 // How the lifting of a loaded stencil turned out.
 pub type Verdict = crisp | landslide(grains: Int)
@@ -117,6 +121,8 @@ pub fn World.put_knife_down(edit self) {
 
 // Returns false if there's still powder on the old sheet.
 pub fn World.take_new_sheet(edit self) -> Bool {
+  claim @room.turn == if result { 0 } else { old @room.turn }
+
   if not @room.change_stencil(cutting.blank_margin) { return false }
   @sheet_name = blank_name
   true
@@ -126,7 +132,7 @@ pub fn World.take_new_sheet(edit self) -> Bool {
 pub fn World.take_kept_sheet(edit self, kept: NamedSheet, facing: Facing) -> Bool {
   // It has just the holes and the turn that it had, and it's bare.
   claim result == every powder: Powder { (old @room).stencil.load.tally.of(powder) == 0 }
-  claim if result { @room.turn == kept.turn }
+  claim @room.turn == if result { kept.turn } else { old @room.turn }
   claim if result {
     every at: Cell {
       if stencil.cells.has(at) {

@@ -139,6 +139,15 @@ pub fn Kitchen.under_paper(self, at: Cell) -> Cell {
   turning.on_table(@turn, at).plus(@hold.center)
 }
 
+// At any turn, the print falls under the holes: the cell of paper that stops a grain or lets it by
+// is over the grain's own cell, or one that touches it.
+pub proof fn grains_meet_the_paper_over_them(room: Kitchen, at: Cell, offset: Offset) {
+  require room.hold.center.steps_to(at) <= 1000
+  claim at.steps_to(room.under_paper(room.paper_over(at, offset))) <= 1
+
+  turning.turns_back(room.turn, at.minus(room.hold.center), offset)
+}
+
 // The pile on the cake at this cell, or on the table if the cake isn't there.
 pub fn Kitchen.pile(self, at: Cell) -> read List<Powder> {
   if cake.covers(at) { return @on_cake.grains[cake.cells.index_of(at)] }
@@ -416,12 +425,13 @@ pub fn Kitchen.cut(edit self, at: Cell, margin: stencil.Margin) {
   }
 
   if not stencil.cells.has(at) { return }
+  onto = @under_paper(at)
   while margin <= 0 and not @stencil.pile(at).is_empty() {
     invariant margin <= 0 and was.stencil.is_solid(at) or identical(self, was)
     invariant @pile(below) + @stencil.pile(at).reversed()
       == was.pile(below) + was.stencil.pile(at).reversed()
 
-    @spill(at, @under_paper(at))
+    @spill(at, onto)
   }
 
   @stencil.trim(at, margin)

@@ -20,7 +20,14 @@ const axes = List.filled_by(361, index => {
 
 fn along_axis(share: F64) -> Int { (share * F64(axis_length)).round().to_int_clamped() }
 
-pub fn axis_of(turn: Turn) -> Cell { axes[turn + 180] }
+pub fn axis_of(turn: Turn) -> Cell {
+  // It's neither stretched nor shrunk, and it goes the way that the turn's sign says.
+  claim (result.x * result.x + result.y * result.y - axis_length * axis_length).abs() <= 15_000
+  claim result.x.abs() + result.y.abs() <= 14_143
+  claim (result.y > 0) == (0 < turn < 180)
+
+  axes[turn + 180]
+}
 
 // The cell of the table that's under the middle of a cell of the paper.
 pub fn on_table(turn: Turn, at: Cell) -> Cell {
@@ -47,9 +54,38 @@ pub fn on_paper(turn: Turn, at: Cell, offset: Offset) -> Cell {
 
 fn nearest(parts: Int, whole: Int) -> Int { (parts + whole / 2).floor_div(whole) }
 
-// At any turn, the cell of paper that a grain meets is over the grain's own cell, or one that
-// touches it.
-pub proof fn a_grain_meets_the_paper_over_it(turn: Turn, at: Cell, offset: Offset) {
+// Going to the paper and back loses a cell at most, anywhere on the table.
+pub proof fn turns_back(turn: Turn, at: Cell, offset: Offset) {
   require cell(0, 0).steps_to(at) <= 1000
   claim at.steps_to(on_table(turn, on_paper(turn, at, offset))) <= 1
+
+  spec axis = axis_of(turn)
+  spec found = on_paper(turn, at, offset)
+  spec x = at.x * 100 + offset.x
+  spec y = at.y * 100 + offset.y
+  undoes(axis.x, axis.y, x, y, found.x, found.y)
+  undoes(axis.x, -axis.y, y, x, found.y, found.x)
+}
+
+// Rotating by an axis undoes rotating against it, but for three quarters of a cell or so.
+proof fn undoes(cos: Int, sin: Int, x: Int, y: Int, across: Int, down: Int) {
+  spec across_error = across * 1_000_000 - (x * cos + y * sin)
+  spec down_error = down * 1_000_000 - (y * cos - x * sin)
+  spec stretch = cos * cos + sin * sin - 100_000_000
+
+  require across_error.abs() <= 500_000, down_error.abs() <= 500_000, x.abs() <= 100_049
+  require stretch.abs() <= 15_000, cos.abs() + sin.abs() <= 14_143
+
+  claim (across * cos - down * sin - x * 100).abs() <= 8600
+
+  prove (across * cos - down * sin - x * 100) * 1_000_000
+    == x * stretch + across_error * cos - down_error * sin
+  bounds_product(stretch, 15_000, x)
+  bounds_product(across_error, 500_000, cos)
+  bounds_product(down_error, 500_000, sin)
+}
+
+proof fn bounds_product(number: Int, most: Int, factor: Int) {
+  require number.abs() <= most
+  claim (number * factor).abs() <= most * factor.abs()
 }
