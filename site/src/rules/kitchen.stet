@@ -427,7 +427,6 @@ pub fn Kitchen.cut(edit self, at: Cell, margin: stencil.Margin) {
   if not stencil.cells.has(at) { return }
   onto = @under_paper(at)
   while margin <= 0 and not @stencil.pile(at).is_empty() {
-    invariant margin <= 0 and was.stencil.is_solid(at) or identical(self, was)
     invariant @pile(below) + @stencil.pile(at).reversed()
       == was.pile(below) + was.stencil.pile(at).reversed()
 

@@ -78,6 +78,7 @@ proof fn undoes(cos: Int, sin: Int, x: Int, y: Int, across: Int, down: Int) {
 
   claim (across * cos - down * sin - x * 100).abs() <= 8600
 
+  // What's lost comes from the axis's length, and from rounding to a cell of the paper.
   prove (across * cos - down * sin - x * 100) * 1_000_000
     == x * stretch + across_error * cos - down_error * sin
   bounds_product(stretch, 15_000, x)
