@@ -1103,3 +1103,23 @@ test "a sheet that's kept at a slant comes back at it, in either window, whateve
   has_the_same_holes = game.holes_on_screen() == holes
   expect has_the_same_holes and Readout.of(game).turn == turn
 }
+
+// The figures are those that the program gave before it had a Turn slider.
+test "if Turn is never touched, each grain lands where it always did" {
+  set_time_limit(120s)
+  var game = Game(1)
+  game.run_for(1200)
+  for errand in [writing("Ana"), :dust_all_over] { game.run_errand(errand) }
+  game.knife_hole(vec2(-50, 50))
+  game.handle(:hold_at_tilt(12))
+  game.run_for(120)
+
+  room = game.world.room
+  sums = [room.on_cake, room.on_table, room.stencil.load].map(piles => {
+    var sum: u32 = 0
+    for face in piles.faces { sum = sum *% 31 +% face }
+    sum
+  })
+
+  expect sums == [3_744_185_609, 1_836_034_986, 2_564_685_824]
+}
