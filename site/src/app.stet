@@ -70,6 +70,10 @@ view Help(on.close) {
         ", under New stencil, cuts up to {message.most_lines} lines of {message.longest_line} characters: A to Z, digits, spaces and ' . ! ? & -. They're cut as capitals, as large as will fit."
       </li>
       <li>
+        <b>"Turn"</b>
+        " turns the sheet about its center, clockwise above 0°, and the arrow keys move it a degree at a time. Turn it a little between two colors, or set a name at a slant. A newly cut sheet starts at 0°."
+      </li>
+      <li>
         <b>"Repeat"</b>
         " mirrors and repeats the knife's cuts. Turn it off to cut only where you drag."
       </li>

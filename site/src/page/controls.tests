@@ -223,6 +223,7 @@ test "the help lists the keys and the limits" {
   for told in [
     "Cut some words",
     "3 lines of 12 characters",
+    "turns the sheet about its center",
     "only where you drag",
     "which holds 8",
   ] {
