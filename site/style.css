@@ -62,7 +62,8 @@ label.tall input { margin: 0.15rem 0; }
 .drawer { width: 16rem; margin-top: 0.25rem; border-top: 1px solid #ffffff1c; }
 .drawer small { display: block; padding: 0.4rem 0.5rem 0.2rem; white-space: normal; }
 .kept { display: grid; grid-template-columns: minmax(0, 1fr) auto; }
-.kept > * { height: auto; padding-block: 0.15rem; }
+/* A turned picture's corners would reach into the next row, and make the menu scroll. */
+.kept > * { height: auto; padding-block: 0.15rem; overflow: clip; }
 .kept span { white-space: normal; overflow-wrap: anywhere; }
 .kept .sheet { width: 3rem; height: 3rem; }
 

@@ -73,15 +73,22 @@ test "a kept stencil comes back after a reload, upright in a tall window, and as
 test "a stencil that's kept at a slant is listed at it after a reload, and comes back at it" {
   set_time_limit(960s)
   tab = open_stopped()
-  tab.type("Turn", "-25")
+  tab.type("Turn", "-40")
   keep(tab)
   reload(tab)
   expect tab.value("Turn") == "0"
   tab.click("New stencil")
-  expect tab.attribute(css(".kept .sheet"), "style") == "rotate: -25deg;"
+  wait(300ms)
+  expect tab.attribute(css(".kept .sheet"), "style") == "rotate: -40deg;"
+
+  // Its corners give the menu nothing to scroll to.
+  row = tab.bounding_box(css(".kept"))
+  tab.scroll_by(css("[role=menu]"), 0.0, 50.0)
+  expect tab.bounding_box(css(".kept")) == row
+
   tab.click("My doily")
   wait_for_errand(tab)
-  expect tab.value("Turn") == "-25" and tab.texts(css("#turn")) == ["-25°"]
+  expect tab.value("Turn") == "-40" and tab.texts(css("#turn")) == ["-40°"]
 }
 
 test "a ninth is refused, and one that's thrown away still comes to the errand that asked for it" {
