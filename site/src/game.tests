@@ -1123,3 +1123,37 @@ test "if Turn is never touched, each grain lands where it always did" {
 
   expect sums == [3_744_185_609, 1_836_034_986, 2_564_685_824]
 }
+
+// ## Verdicts
+
+fn Game.load(self) -> Int { @world.room.stencil.load.tally.total() }
+
+// Holds the knife for two seconds, 18 to the right of the laid paper's center and 10 nearer.
+fn Game.knife_laid_paper(edit self) {
+  @point_at(vec3(-168 + 18, 24 + 10, 61))
+  for request in [Request.choose(:knife), :press] { @handle(request) }
+  @run_for(120)
+  @handle(:release)
+}
+
+test "what the knife drops from a dusted doily is that lift's landslide" {
+  set_time_limit(120s)
+  var game = stopped()
+  for errand in [Errand.lift_or_lay, :dust_all_over] { game.run_errand(errand) }
+  load = game.load()
+  game.knife_laid_paper()
+  lost = load - game.load()
+  game.run_errand(:lift_or_lay)
+  expect 12_000 < lost < 16_000
+  expect game.world.take_verdict() == some(:landslide(lost))
+}
+
+test "a cut in a bare doily doesn't spoil its lift" {
+  set_time_limit(120s)
+  var game = stopped()
+  game.run_errand(:lift_or_lay)
+  game.knife_laid_paper()
+  game.handle(:choose(:sieve(:sugar)))
+  for errand in [Errand.dust_all_over, :lift_or_lay] { game.run_errand(errand) }
+  expect game.world.take_verdict() == some(:crisp)
+}
