@@ -47,6 +47,10 @@ pub type World {
   claim every method except [turn_paper, take_new_sheet, take_kept_sheet] {
     @room.turn == old @room.turn
   }
+  // Whatever drops from the paper to the cake is counted toward the verdict, grain for grain.
+  claim every method except [step, move_paper, bring_cake] {
+    @spilled - old @spilled == @room.on_cake.tally.total() - old @room.on_cake.tally.total()
+  }
 
 // How the lifting of a loaded stencil turned out.
 pub type Verdict = crisp | landslide(grains: Int)
@@ -67,6 +71,10 @@ pub fn World.step(edit self) {
   // Powder can't land on a thing that isn't there, whoever is shaking the sieve.
   claim if @paper_away.amount > 0 or @cake_away.amount > 0 { @room.in_sieve == old @room.in_sieve }
 
+  // A step takes grains off the paper only where they're counted.
+  claim never uses Kitchen.cut
+  claim never uses Kitchen.slide except [World.slide]
+
   @steps += 1
   @paper_away.step()
   @cake_away.step()
@@ -80,6 +88,16 @@ pub fn World.step(edit self) {
 }
 
 fn World.move_paper(edit self) {
+  spec was_over = not old @hand.pose.is_clear_of_cake()
+
+  // The count starts afresh only as the paper comes or goes, and it decides the verdict.
+  claim @spilled == if was_over == @hand.pose.is_clear_of_cake() { 0 } else { old @spilled }
+  claim if not was_over or not @hand.pose.is_clear_of_cake() {
+    @verdict == old @verdict
+  } else if old @spilled > 0 {
+    @verdict == some(:landslide(old @spilled))
+  }
+
   was_clear = @hand.pose.is_clear_of_cake()
   @hand.step()
   @room.move_stencil(@hand.pose.hold())

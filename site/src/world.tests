@@ -1,4 +1,5 @@
 import shading { vec2 }
+import ./baking/cutting { Nick }
 import ./motion/hand { Pose }
 import ./rules/grid { Cell }
 import ./rules/kitchen { Drift }
@@ -64,6 +65,37 @@ test "a verdict counts the grains that slid onto the cake, and not those that mi
   }
 
   expect world.take_verdict() is none
+}
+
+test "a verdict counts what any cut or scrap drops on the cake, and not what it drops beside it" {
+  (off_center, is_scrap) = (each(0, 125, 140), each(false, true))
+  var world = loaded_at(bake.center + vec2(F32(off_center), 0))
+
+  // The knife goes through the patch of sugar, or all the way around it.
+  path: List<Vec2> = if is_scrap {
+    [vec2(-9, -12), vec2(9, -12), vec2(9, 12), vec2(-9, 12), vec2(-9, -12)]
+  } else {
+    [vec2(0, -2), vec2(0, 0)]
+  }
+
+  for index in 1..path.size {
+    (from, to) = (Nick { at: path[index - 1], radius: 2 }, Nick { at: path[index], radius: 2 })
+    world.cut(Stroke { from, to, repeats: 1, is_mirrored: false })
+  }
+
+  world.put_knife_down()
+  (on_cake, on_table) = (world.room.on_cake.tally.total(), world.room.on_table.tally.total())
+  expect on_cake + on_table == if is_scrap { 50 } else { 35 }
+  expect (on_cake > 0) == (off_center < 128)
+
+  // It's carried so slowly that nothing slides.
+  while not world.hand.pose.is_clear_of_cake() {
+    world.hand.goal.at.x += 2
+    world.step()
+  }
+
+  expect world.take_verdict()
+    == if on_cake > 0 { some(:landslide(on_cake)) } else if is_scrap { none } else { some(:crisp) }
 }
 
 test "as time passes, a tower slumps in any row, and fruit dissolves what lies on it" {
