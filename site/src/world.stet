@@ -12,7 +12,6 @@ import ./motion/settling
 import ./motion/sieves { Sieves }
 import ./motion/sliding
 import ./motion/specks { Speck, Specks }
-import ./rules/cake
 import ./rules/grid { Cell, cell }
 import ./rules/kitchen { Kitchen, table_cells }
 import ./rules/powder { Powder }
@@ -22,7 +21,7 @@ import ./rules/turning { Turn }
 const blank_name = "My own design"
 
 // `folds` is how many times the design on this cake repeats. `knife` is a place on the paper.
-// `spilled` counts the grains that have slid onto the cake since the stencil came over it.
+// `spilled` counts the grains that have gone from the paper to the cake since it came over it.
 // `copies` are the sheets that have been kept, until the page takes them for its drawer.
 pub type World {
   pub readonly room: Kitchen,
@@ -115,13 +114,16 @@ fn World.move_paper(edit self) {
 fn World.slide(edit self) {
   paper = @hand.pose
   downhill = paper.lean.normalize_or_zero().rotate(to_paper(@room.turn))
+  on_cake = @grains_on_cake()
   fallen = sliding.slide(edit @room, edit @dice, downhill, @steps)
-  @spilled += fallen.count(fall => cake.covers(fall.onto))
+  @spilled += @grains_on_cake() - on_cake
   for index in 0..fallen.size by 8 + fallen.size / 250 {
     fall = fallen[index]
     @specks.add_dropped(@room, paper, fall.powder, fall.above, fall.onto)
   }
 }
+
+fn World.grains_on_cake(self) -> Int { @room.on_cake.tally.total() }
 
 // Each verdict is given once.
 pub fn World.take_verdict(edit self) -> Verdict? { @verdict.take() }
@@ -130,11 +132,16 @@ pub fn World.turn_paper(edit self, turn: Turn) { @room.turn_stencil(turn) }
 
 pub fn World.cut(edit self, stroke: Stroke) {
   @knife = stroke.to.at
+  on_cake = @grains_on_cake()
   cutting.cut(edit @room, stroke)
+  @spilled += @grains_on_cake() - on_cake
 }
 
 pub fn World.put_knife_down(edit self) {
-  if @knife.take() is not none { cutting.drop_scraps(edit @room) }
+  if @knife.take() is none { return }
+  on_cake = @grains_on_cake()
+  cutting.drop_scraps(edit @room)
+  @spilled += @grains_on_cake() - on_cake
 }
 
 // Returns false if there's still powder on the old sheet.

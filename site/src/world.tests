@@ -1,6 +1,7 @@
 import shading { vec2 }
 import ./baking/cutting { Nick }
 import ./motion/hand { Pose }
+import ./rules/cake
 import ./rules/grid { Cell }
 import ./rules/kitchen { Drift }
 import ./rules/samples { pour }
