@@ -23,6 +23,15 @@ pub fn open_stopped(width: Int = 800, height: Int = 600) -> BrowserTab {
   tab
 }
 
+// Blank paper is on the board, and the knife cuts only where it is.
+pub fn open_blank(width: Int = 800, height: Int = 600) -> BrowserTab {
+  tab = open_stopped(width, height)
+  choose(tab, "Blank paper")
+  wait_for_errand(tab)
+  tab.click("Repeat")
+  tab
+}
+
 pub fn choose(tab: BrowserTab, item: Str) {
   tab.click("New stencil")
   tab.click(item)
@@ -31,6 +40,11 @@ pub fn choose(tab: BrowserTab, item: Str) {
 pub fn point_at(tab: BrowserTab, place: Vec3) {
   (x, y) = pixel_of(tab, place)
   tab.point_at(css("canvas"), x, y)
+}
+
+pub fn touch(tab: BrowserTab, place: Vec3) {
+  (x, y) = pixel_of(tab, place)
+  tab.finger_down(css("canvas"), x, y)
 }
 
 pub fn status(tab: BrowserTab) -> Text { tab.texts(css("#status")).join("") }

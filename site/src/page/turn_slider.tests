@@ -2,20 +2,11 @@
 import shading { Vec3, vec2, vec3 }
 import test_tabs { BrowserTab, becomes_true, css, wait }
 import ../looking {
-  choose, hold_over, is_chocolate, is_paper, is_sugar, is_wood, look, open_stopped, status,
-  wait_for_errand,
+  choose, hold_over, is_chocolate, is_paper, is_sugar, is_wood, look, open_blank, open_stopped,
+  status, wait_for_errand,
 }
 
 with test_tabs
-
-// Blank paper is on the board, and the knife cuts only where it is.
-fn open_blank(width: Int = 800, height: Int = 600) -> BrowserTab {
-  tab = open_stopped(width, height)
-  choose(tab, "Blank paper")
-  wait_for_errand(tab)
-  tab.click("Repeat")
-  tab
-}
 
 fn turn_to(tab: BrowserTab, turn: Int) {
   tab.type("Turn", "{turn}")
