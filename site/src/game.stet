@@ -12,8 +12,9 @@ import ./rules/turning { Turn }
 import ./visitor { Tool, Visitor }
 import ./world { World }
 
-// A pointer's place runs from (0, 0) to (1, 1) across the canvas.
+// A pointer's place runs from (0, 0) to (1, 1) across the canvas, whose size is in pixels.
 pub type Request =
+  | resize(Vec2)
   | point(Vec2?)
   | press
   | release
@@ -40,7 +41,7 @@ pub type Game {
   pub world: World,
   pub readonly baker: Baker,
   pub readonly visitor: Visitor = Visitor(),
-  pub view: View = View(vec2(1600, 900)),
+  pub readonly view: View = View(vec2(1600, 900)),
 }
   // No errand is under way while the visitor carries the paper, so setting it down spoils none.
   claim not @visitor.is_carrying() or @baker.is_idle()
@@ -99,7 +100,19 @@ pub fn Game.handle(edit self, request: Request) {
     @world.room.turn == old @world.room.turn
   }
 
+  // No press outlasts a turn of the picture, and no other change of size disturbs one.
+  claim if request is :resize(_) {
+    if @view.facing() == old @view.facing() {
+      identical(@visitor, old @visitor)
+    } else {
+      not @visitor.is_pressing()
+    }
+  } else {
+    identical(@view, old @view)
+  }
+
   match request {
+    :resize(pixels) => @view = View(pixels)
     :point(place) => @visitor.point(edit @world, @view, place.map(uv => @view.from_canvas(uv)))
     :press => @visitor.press(edit @world, edit @baker, @view)
     :release => @visitor.release(edit @world, edit @baker)

@@ -727,6 +727,43 @@ test "a dusting whose turn comes during a press takes the sieve, and nothing fol
   expect game.world.room.in_sieve.of(:sugar) == supply - 424_800
 }
 
+test "with any tool, turning the picture is just like letting go first, whatever the pointer does next" {
+  set_time_limit(120s)
+  var game = loaded(), luck = Dice(u32(each(1..=2)))
+  (from, to) = each((vec2(1180, 750), vec2(820, 980)), (vec2(799, 800), vec2(800, 800)))
+  for request in [Request.resize(from), :choose(each(Tool.knife, :hand, :sieve(:cocoa)))] {
+    game.handle(request)
+  }
+
+  for index in 0..2 {
+    game.point_at(Vec3.of(any_spot_on_cake(edit luck), 61))
+    if index == 0 { game.handle(:press) }
+    game.run_for(luck.below(12))
+  }
+
+  var careful = copy game
+  careful.handle(:release)
+  for request in [Request.resize(to), :point(vec2(luck.roll(), luck.roll())), :release] {
+    game.handle(request)
+    careful.handle(request)
+    game.run_for(20)
+    careful.run_for(20)
+  }
+
+  is_the_same_game = game == careful
+  expect is_the_same_game
+}
+
+test "a press goes on through any other change of size" {
+  var game = stopped()
+  (from, to) = each((vec2(1600, 700), vec2(800, 800)), (vec2(799, 800), vec2(390, 800)))
+  game.handle(:resize(from))
+  game.point_at(vec3(-168, 24, 46))
+  for request in [Request.press, :resize(to)] { game.handle(request) }
+  game.run_for(60)
+  expect game.world.sieves.is_sifting()
+}
+
 test "a sieve that's held still for half a minute builds a round heap" {
   set_time_limit(120s)
   var game = stopped()

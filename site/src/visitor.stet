@@ -52,6 +52,8 @@ pub type Visitor {
 
 pub fn Visitor.new() -> Visitor { Visitor {} }
 
+pub spec fn Visitor.is_pressing(self) -> Bool { @grasp is not :nothing }
+
 pub spec fn Visitor.is_carrying(self) -> Bool { @grasp is :carrying(_, _) }
 
 pub fn Visitor.choose(edit self, tool: Tool) {

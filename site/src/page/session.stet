@@ -8,7 +8,6 @@ import ../game { Game, Request }
 import ../motion/dice { Dice }
 import ../motion/places { steps_per_second }
 import ../picture/scene
-import ../picture/view { View }
 import ./kept
 import ./readout { Readout, words_for }
 
@@ -55,7 +54,7 @@ pub fn play(canvas: HTMLCanvasElement) {
     if @has_gpu != true { continue }
 
     graphics.resize_to_display(canvas, most_pixels: 3_000_000)
-    running.view = View(vec2(F32(max(canvas.width, 1)), F32(max(canvas.height, 1))))
+    running.handle(:resize(vec2(F32(max(canvas.width, 1)), F32(max(canvas.height, 1)))))
     for request in replace(edit @requests, []) { running.handle(request) }
 
     // Steps are all the same length. A hidden tab gets no frames, so the gap is limited.
