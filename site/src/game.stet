@@ -112,7 +112,7 @@ pub fn Game.handle(edit self, request: Request) {
   }
 
   match request {
-    :resize(pixels) => @view = View(pixels)
+    :resize(pixels) => @resize(View(pixels))
     :point(place) => @visitor.point(edit @world, @view, place.map(uv => @view.from_canvas(uv)))
     :press => @visitor.press(edit @world, edit @baker, @view)
     :release => @visitor.release(edit @world, edit @baker)
@@ -128,6 +128,12 @@ pub fn Game.handle(edit self, request: Request) {
       if not was_on_duty { @baker.resume(edit @world) }
     }
   }
+}
+
+// A turn puts another part of the table under a pointer that hasn't moved.
+fn Game.resize(edit self, resized: View) {
+  if resized.facing() != @view.facing() { @visitor.release(edit @world, edit @baker) }
+  @view = resized
 }
 
 fn Game.hold_at_height(edit self, raise: F32) {

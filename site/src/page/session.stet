@@ -2,7 +2,7 @@
 import browser
 import gpu
 import graphics
-import shading { vec2 }
+import shading { Vec2, vec2 }
 import widgets/toasts
 import ../game { Game, Request }
 import ../motion/dice { Dice }
@@ -17,12 +17,27 @@ pub var has_gpu: Bool? = none
 pub var latest = Readout {}
 var requests: List<Request> = []
 
+// The canvas, and the size that the game was last told of.
+var picture: HTMLCanvasElement? = none
+var pixels = Vec2.zero()
+
 // With no GPU there's no picture to point at, but any other request waits for it to come back.
 pub fn send(request: Request) {
   // Nothing that a button, a slider or a shortcut asks for is lost.
-  claim request is :point(_) | :press or identical(@requests, old @requests + [request])
+  claim request is :point(_) | :press
+    or identical(@requests, old @requests + [request])
+    or identical(@requests, old @requests + [:resize(@pixels), request])
 
+  note_size()
   if @has_gpu == true or request is not :point(_) | :press { @requests.push(request) }
+}
+
+// A change of size takes its place among the requests, so each goes by the picture it was made in.
+fn note_size() {
+  canvas = @picture else return
+  graphics.resize_to_display(canvas, most_pixels: 3_000_000)
+  size = vec2(F32(max(canvas.width, 1)), F32(max(canvas.height, 1)))
+  if replace(edit @pixels, size) != size { @requests.push(:resize(size)) }
 }
 
 // A browser may take its GPU away, as after a long sleep, and then have none for a while.
@@ -47,14 +62,14 @@ pub fn play(canvas: HTMLCanvasElement) {
   var running = Game(1)
   running.world.dice = Dice(u32(Random.below(1_000_000_000)))
 
+  @picture = canvas
   var last_frame = await Window.next_frame(), unspent = step_ms / 4.0
   loop {
     now = await Window.next_frame()
     elapsed = now - replace(edit last_frame, now)
+    note_size()
     if @has_gpu != true { continue }
 
-    graphics.resize_to_display(canvas, most_pixels: 3_000_000)
-    running.handle(:resize(vec2(F32(max(canvas.width, 1)), F32(max(canvas.height, 1)))))
     for request in replace(edit @requests, []) { running.handle(request) }
 
     // Steps are all the same length. A hidden tab gets no frames, so the gap is limited.
