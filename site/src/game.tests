@@ -1194,3 +1194,39 @@ test "a cut in a bare doily doesn't spoil its lift" {
   for errand in [Errand.dust_all_over, :lift_or_lay] { game.run_errand(errand) }
   expect game.world.take_verdict() == some(:crisp)
 }
+
+// ## Height
+
+fn Game.run_until(edit self, status: Str) {
+  while not Readout.of(self).status.starts_with(status) { @step() }
+}
+
+// The paper comes to rest this high over the cake's center.
+fn Game.expect_laid_at(edit self, height: Int) {
+  @run_for(120)
+  expect @world.room.hold == Hold { center: cell(-168, 24), height: (61 + height) * 8 }
+}
+
+test "taking over paper that the baker has laid low makes +0 the choice, and hearts are laid at it" {
+  set_time_limit(120s)
+  var game = stopped()
+  for request in [Request.hold_at_height(50), :toggle_baker] { game.handle(request) }
+  while not game.baker.is_sifting() or Readout.of(game).height > 0 { game.step() }
+  game.handle(:toggle_baker)
+  expect Readout.of(game).height == 0
+
+  game.run_errand(:new_stencil(:hearts))
+  game.expect_laid_at(0)
+  expect Readout.of(game).height == 0
+}
+
+test "stopping the baker just after a stencil leaves the board leaves the last choice standing" {
+  var game = stopped()
+  for request in [Request.hold_at_height(20), :toggle_baker] { game.handle(request) }
+  while game.world.room.hold.center.x > 170 { game.step() }
+  game.handle(:toggle_baker)
+  expect Readout.of(game).height == 20 and not Readout.of(game).will_be_on_cake
+
+  game.run_errand(:lift_or_lay)
+  game.expect_laid_at(20)
+}
