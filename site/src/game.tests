@@ -1,5 +1,6 @@
 import math { tau }
 import shading { Vec3, direction, floor, vec3 }
+import ./baking/bake
 import ./baking/message { Message }
 import ./baking/sheet { Sheet }
 import ./motion/dice { Dice }
@@ -1229,4 +1230,58 @@ test "stopping the baker just after a stencil leaves the board leaves the last c
 
   game.run_errand(:lift_or_lay)
   game.expect_laid_at(20)
+}
+
+// The baker is on duty, has cut a stencil, and is about to lay it. Height was last set to 25.
+fn about_to_lay(is_high: Bool) -> Game {
+  var game = stopped()
+  game.world.dice = Dice(if is_high { 3 } else { 1 })
+  for request in [Request.hold_at_height(25), :toggle_baker] { game.handle(request) }
+  game.run_until(if is_high { "Holding" } else { "Laying" })
+  game
+}
+
+fn Game.tap_paper(edit self, tool: Tool) {
+  @point_at(@world.hand.pose.center())
+  for request in [Request.choose(tool), :press, :release] { @handle(request) }
+}
+
+test "however and whenever the baker is stopped, Height shows how the paper is next laid" {
+  set_time_limit(5m)
+  var watched = about_to_lay(each(false, true))
+  way = each([Request.toggle_baker], [Request.turn_to(0)], [Request.run(:keep)], [Request.press])
+  watched.handle(:choose(:knife))
+  watched.point_at(vec3(-340, 190, 0))
+  for (status, steps) in [("", 10), ("", 50), ("Sifting", 0), ("Lifting", 30), ("Tipping", 0)] {
+    watched.run_until(status)
+    watched.run_for(steps)
+    wanted = if status == "Sifting" { Readout.of(watched).height } else { 25 }
+    var game = copy watched
+    for request in way { game.handle(request) }
+    game.finish()
+    expect not game.baker.is_on_duty and Readout.of(game).height == wanted
+
+    // A hand lays paper that's still on the cake, so that it needn't be tipped out first.
+    if Readout.of(game).will_be_on_cake {
+      game.tap_paper(:hand)
+    } else {
+      game.handle(:run(:lift_or_lay))
+    }
+
+    game.finish()
+    game.run_for(60)
+    expect game.world.room.hold.height == (61 + wanted) * 8 and Readout.of(game).height == wanted
+  }
+}
+
+test "paper that the baker was lowering, or had yet to lift, rests at the height that's shown" {
+  set_time_limit(120s)
+  var game = about_to_lay(each(false, true))
+  is_laid = each(false, true)
+  while game.world.hand.goal.at != bake.center { game.step() }
+  wanted = if is_laid { Readout.of(game).height } else { 25 }
+  if is_laid { game.run_until("Lifting") }
+  game.handle(:toggle_baker)
+  expect Readout.of(game).height == wanted
+  game.expect_laid_at(wanted)
 }

@@ -58,6 +58,9 @@ pub fn Readout.of(game: Game) -> Readout {
 
 // While an errand has the paper, or it lies on the board, this is how it will next be laid.
 fn height_to_show(game: Game) -> F32 {
+  // Unless the baker is on duty, it's the height at which errands lay the paper.
+  claim game.baker.is_on_duty or identical(result, game.visitor.raise)
+
   goal = game.world.hand.goal
   is_put_away = goal.raise == 0 and not goal.is_over_cake() and not game.baker.is_on_duty
   if is_put_away or game.baker.has_paper_on_errand() { game.visitor.raise } else { goal.raise }
