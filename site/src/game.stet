@@ -118,7 +118,7 @@ pub fn Game.handle(edit self, request: Request) {
     :release => @visitor.release(edit @world, edit @baker)
     :choose(tool) => @visitor.choose(tool)
     :toggle_repeat => @visitor.is_repeating = not @visitor.is_repeating
-    :hold_at_height(raise) => @hold_at_height(F32(raise))
+    :hold_at_height(height) => @hold_at_height(height)
     :hold_at_tilt(tilt) => @hold_at_tilt(F32(tilt))
     :turn_to(turn) => @turn_to(turn)
     :run(errand) => @run(errand)
@@ -136,11 +136,10 @@ fn Game.resize(edit self, resized: View) {
   @view = resized
 }
 
-fn Game.hold_at_height(edit self, raise: F32) {
+fn Game.hold_at_height(edit self, height: Int) {
   if not @baker.is_on_errand() { @call_off() }
-  @visitor.raise = raise
-  @baker.lay_at(raise)
-  if not @baker.has_paper_on_errand() { @world.hand.goal.raise = raise }
+  @baker.lay_at(height)
+  if not @baker.has_paper_on_errand() { @world.hand.goal.raise = F32(height) }
 }
 
 fn Game.hold_at_tilt(edit self, tilt: F32) {
@@ -198,7 +197,7 @@ fn Game.chores_for(edit self, job: Job) -> List<Chore> {
   }
 
   claim every chore in result {
-    if chore is :lay(raise) { identical(raise, @visitor.raise) }
+    if chore is :lay(raise) { identical(raise, F32(@baker.height)) }
   }
 
   // Keeping doesn't handle the paper, and only the sheet that was asked for comes from the drawer.
@@ -209,7 +208,7 @@ fn Game.chores_for(edit self, job: Job) -> List<Chore> {
   }
 
   take_off = recipes.take_off(careful_tilt)
-  lay: List<Chore> = [:lay(@visitor.raise)]
+  lay: List<Chore> = [:lay(F32(@baker.height))]
   match job {
     :dust(powder) => [:sift(powder, recipes.whole)]
     :lay_on => lay

@@ -37,12 +37,11 @@ type Grasp = nothing | shaking | cutting(Nick) | carrying(seen: Vec2, at: Vec2)
 
 // `powder` is the last one that was chosen, even if another tool has been taken since.
 // `is_repeating` says whether the knife's cuts are mirrored and repeated.
-// `pointer` is a point of the picture. `raise` is how high the visitor likes the stencil held.
+// `pointer` is a point of the picture.
 // A press last had the sieve over `spot`. After a tap it shakes there for `shakes_left` more steps.
 pub type Visitor {
   pub readonly tool: Tool = :sieve(:sugar),
   pub readonly powder: Powder = :sugar,
-  pub raise: F32 = 0,
   pub is_repeating: Bool = true,
   pointer: Vec2? = none,
   grasp: Grasp = :nothing,
@@ -100,7 +99,7 @@ pub fn Visitor.press(edit self, edit world: World, edit baker: Baker, view: View
     @grasp = :carrying(seen, paper.at)
     world.hand.goal = Pose {
       at: paper.at,
-      raise: max(@raise, carrying_raise),
+      raise: max(F32(baker.height), carrying_raise),
       lean: from_center * (-sag / paper_radius),
     }
   }
@@ -126,9 +125,9 @@ fn Visitor.set_down(self, edit world: World, edit baker: Baker) {
   if not held.is_over_cake() {
     baker.ask(edit world, [:carry_off, :tip])
   } else if snap_distance < offset < widest_offset {
-    world.hand.goal = Pose { at: held.at, raise: @raise }
+    world.hand.goal = Pose { at: held.at, raise: F32(baker.height) }
   } else {
-    baker.ask(edit world, [:lay(@raise)])
+    baker.ask(edit world, [:lay(F32(baker.height))])
   }
 }
 

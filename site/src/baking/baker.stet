@@ -1,6 +1,6 @@
 // The baker works through a list of chores. On duty, there's always another cake to decorate. Off
 // duty, the baker only runs the visitor's errands, one after another.
-import shading { Vec2 }
+import shading { Vec2, round }
 import ../rules/powder { Powder }
 import ../world { World }
 import ./bake { Flavor }
@@ -24,12 +24,16 @@ pub type Job =
   | sweep
   | new_cake
 
+// `height` is the visitor's choice of how high the paper is laid.
 // `steps` is how long the first of the chores has taken so far.
+// `has_laid_paper` lasts from when a baker on duty has laid it until the lift begins.
 pub type Baker {
   pub readonly is_on_duty: Bool,
   pub readonly waiting: List<Job> = [],
+  pub readonly height: Int = 0,
   chores: List<Chore>,
   steps: Int = 0,
+  has_laid_paper: Bool = false,
   cakes_planned: Size = 0,
 }
 
@@ -75,8 +79,9 @@ pub fn Baker.step(edit self, edit world: World) {
   // If a change of cake was called off, the next chore waits for the cake to come back down.
   if @steps == 0 and world.cake_away.amount > 0 { return }
 
+  if @chores[0].handles_paper() { @has_laid_paper = false }
   if @chores[0].work(edit world, @steps) {
-    _ = @chores.remove(0)
+    if @chores.remove(0) is :lay(_) { @has_laid_paper = @is_on_duty }
     @steps = 0
   } else {
     @steps += 1
@@ -142,14 +147,16 @@ pub fn Baker.begin_next_job(edit self, edit world: World, take plan: List<Chore>
   @chores = plan
 }
 
-// Changes the height at which the errand in hand will lay the paper.
-pub fn Baker.lay_at(edit self, raise: F32) {
-  @chores = @chores.map(chore => if chore is :lay(_) { :lay(raise) } else { chore })
+// Changes the height at which errands lay the paper, even the one that's in hand.
+pub fn Baker.lay_at(edit self, height: Int) {
+  @height = height
+  @chores = @chores.map(chore => if chore is :lay(_) { :lay(F32(height)) } else { chore })
 }
 
 // Drops whatever is in hand and all that's waiting, goes off duty, and does these instead.
 pub fn Baker.ask(edit self, edit world: World, take errands: List<Chore>) {
   world.put_knife_down()
+  @hand_over_paper(edit world)
   if @is_busy() {
     world.sieves.put_down()
     world.hand.goal.lean = Vec2.zero()
@@ -157,6 +164,15 @@ pub fn Baker.ask(edit self, edit world: World, take errands: List<Chore>) {
   }
 
   (@is_on_duty, @waiting, @chores, @steps) = (false, [], errands, 0)
+}
+
+// The height of paper that the baker has laid becomes the visitor's choice. Paper that's only on
+// its way down will still come to rest on the cake, so it goes to the height that's chosen.
+fn Baker.hand_over_paper(edit self, edit world: World) {
+  edit goal = world.hand.goal
+  if @has_laid_paper { @height = round(goal.raise).to_int_clamped() }
+  is_coming_down = @chores.first() is some(:lay(_)) and goal.at == bake.center
+  if replace(edit @has_laid_paper, false) or is_coming_down { goal.raise = F32(@height) }
 }
 
 // The baker takes up the cake that's there if it's still bare, and otherwise fetches another.

@@ -434,3 +434,24 @@ test "on a phone, the longest status has room to say how many are waiting" {
   (line, count) = (tab.bounding_box(css("#status")), tab.bounding_box(css("#waiting")))
   expect count.y + count.height <= line.y + line.height
 }
+
+test "Height keeps its choice if the baker is stopped while laying, and takes that of laid paper" {
+  set_time_limit(480s)
+  tab = open_kitchen()
+  tab.type("Height", "20")
+  wait(100ms)
+  tab.click("Watch the baker")
+  expect becomes_true(20s, () => ["Laying", "Holding"].any(word => status(tab).starts_with(word)))
+  tab.click("Let me try")
+  wait(200ms)
+  expect tab.value("Height") == "20" and tab.texts(css("#height")) == ["+20 mm"]
+
+  tab.click("Watch the baker")
+  expect becomes_true(20s, () => status(tab).starts_with("Sifting"))
+  laid_at = tab.value("Height")
+  tab.click("Let me try")
+  tab.press("l")
+  wait_for_errand(tab)
+  expect laid_at != "20" and tab.value("Height") == laid_at
+  expect tab.texts(css("#height")) == ["+{laid_at} mm"]
+}

@@ -46,7 +46,7 @@ pub fn Readout.of(game: Game) -> Readout {
     is_repeating: game.visitor.is_repeating,
     is_baker_on_duty: game.baker.is_on_duty,
     will_be_on_cake: game.baker.leaves_paper_on_cake(game.world),
-    height: round(height_to_show(game)).to_int_clamped(),
+    height: height_to_show(game),
     tilt: room.hold.tilt,
     wanted_tilt: holder.goal.tilt(),
     turn: room.turn,
@@ -56,14 +56,12 @@ pub fn Readout.of(game: Game) -> Readout {
   }
 }
 
-// While an errand has the paper, or it lies on the board, this is how it will next be laid.
-fn height_to_show(game: Game) -> F32 {
+fn height_to_show(game: Game) -> Int {
   // Unless the baker is on duty, it's the height at which errands lay the paper.
-  claim game.baker.is_on_duty or identical(result, game.visitor.raise)
+  claim game.baker.is_on_duty or result == game.baker.height
 
-  goal = game.world.hand.goal
-  is_put_away = goal.raise == 0 and not goal.is_over_cake() and not game.baker.is_on_duty
-  if is_put_away or game.baker.has_paper_on_errand() { game.visitor.raise } else { goal.raise }
+  if not game.baker.is_on_duty { return game.baker.height }
+  round(game.world.hand.goal.raise).to_int_clamped()
 }
 
 fn ledger(room: Kitchen) -> List<Int> {
