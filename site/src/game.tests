@@ -1285,3 +1285,47 @@ test "paper that the baker was lowering, or had yet to lift, rests at the height
   expect Readout.of(game).height == wanted
   game.expect_laid_at(wanted)
 }
+
+// ## Carrying
+
+// Moves the pointer in a straight line, and takes a step after each part of the way.
+fn Game.drag(edit self, from: Vec3, to: Vec3, steps: Int) {
+  for step in 1..=steps {
+    @point_at(from.mix(to, F32(step) / F32(steps)))
+    @step()
+  }
+}
+
+test "a slider leaves a dusted doily in the hand, and it ends bare on the board" {
+  set_time_limit(120s)
+  (request, turn, height) = each((Request.turn_to(20), 20, 0), (Request.hold_at_height(20), 0, 20))
+  var game = stopped()
+  for errand in [Errand.lift_or_lay, :dust_all_over] { game.run_errand(errand) }
+  (from, halfway, to) = (vec3(-168, 24, 61), vec3(4, 24, 61), vec3(176, 24, 61))
+  game.point_at(from)
+  for press in [Request.choose(:hand), :press] { game.handle(press) }
+  game.drag(from, halfway, 70)
+  game.handle(request)
+  expect game.world.room.turn == turn
+  game.drag(halfway, to, 70)
+  expect game.world.room.hold.center.x > 140
+
+  game.handle(:release)
+  game.finish()
+  game.run_for(60)
+  expect game.world.take_verdict() == some(:crisp) and game.load() == 0
+  expect game.world.room.hold == Hold { center: cell(176, 24), height: 4 * 8 }
+  expect Readout.of(game).turn == turn and Readout.of(game).height == height
+}
+
+test "a dusting waits for paper that's let go off center, which stays there" {
+  var game = stopped()
+  game.point_on_board(Vec2.zero())
+  for request in [Request.choose(:hand), :press] { game.handle(request) }
+  game.drag(vec3(176, 24, 4), vec3(-168 + 30, 24, 4), 12)
+  for request in [Request.release, :run(:dust_all_over)] { game.handle(request) }
+  expect Readout.of(game).waiting == 1 and Readout.of(game).will_be_on_cake
+
+  while game.world.room.in_sieve.of(:sugar) == supply { game.step() }
+  expect game.world.room.hold == Hold { center: cell(-168 + 30, 24), height: 61 * 8 }
+}
