@@ -100,6 +100,15 @@ pub fn Game.handle(edit self, request: Request) {
     @world.room.turn == old @world.room.turn
   }
 
+  // A slider leaves the paper in the hand. Paper that's let go is set down as an errand.
+  claim if old @visitor.is_carrying() {
+    if request is :hold_at_height(_) | :hold_at_tilt(_) | :turn_to(_) {
+      @visitor.is_carrying()
+    } else {
+      @visitor.is_carrying() or @baker.is_on_errand() or request is :press | :toggle_baker
+    }
+  }
+
   // No press outlasts a turn of the picture, and no other change of size disturbs one.
   claim if request is :resize(_) {
     if @view.facing() == old @view.facing() {

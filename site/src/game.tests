@@ -4,6 +4,7 @@ import ./baking/bake
 import ./baking/message { Message }
 import ./baking/sheet { Sheet }
 import ./motion/dice { Dice }
+import ./motion/hand { Pose }
 import ./motion/places { board_center, cell_of, point_of }
 import ./page/readout { Readout }
 import ./rules/grid { Cell, Grid, cell }
@@ -1328,4 +1329,63 @@ test "a dusting waits for paper that's let go off center, which stays there" {
 
   while game.world.room.in_sieve.of(:sugar) == supply { game.step() }
   expect game.world.room.hold == Hold { center: cell(-168 + 30, 24), height: 61 * 8 }
+}
+
+// The paper is at rest and level, on the cake at the height that's shown or bare on the board.
+fn Game.is_paper_down(self) -> Bool {
+  goal = @world.hand.goal
+  @world.hand.has_arrived()
+    and if goal.is_over_cake() {
+      (goal.at - bake.center).length() < 70
+        and goal == Pose { at: goal.at, raise: F32(Readout.of(self).height) }
+    } else {
+      goal == Pose { at: board_center } and @load() == 0
+    }
+}
+
+test "paper follows the hand whatever the sliders do, and however it leaves, it's down before an errand" {
+  set_time_limit(5m)
+  var game = loaded(), luck = Dice(u32(each(1..=2)))
+  for leaving in 0..15 {
+    (from, at) = (game.world.hand.pose.center(), game.world.hand.pose.at)
+    end = luck.pick([bake.center, bake.center, vec2(0, 24)]) + luck.scatter() * 45
+    game.point_at(from)
+    for request in [Request.choose(:hand), :press] { game.handle(request) }
+    for part in 1..=4 {
+      (raise, tilt, turn) = (game.world.hand.goal.raise, luck.below(8), luck.below(361) - 180)
+      for request in [Request.hold_at_height(luck.below(51)), :hold_at_tilt(tilt), :turn_to(turn)] {
+        game.handle(request)
+      }
+
+      game.point_at(Vec3.of(from.xy() + (end - at) * F32(part) / 4, from.z))
+      game.run_for(luck.below(10))
+      goal = game.world.hand.goal
+      expect (goal.at - at.mix(end, F32(part) / 4)).length() < 0.1 and goal.raise == raise
+      expect goal.tilt() == tilt and game.world.room.turn == turn
+    }
+
+    // The last two ways call off the setting down.
+    match leaving % 5 {
+      0 => {}
+      1 => game.handle(:release)
+      2 => game.handle(
+        :resize(if game.view.facing() == :wide { vec2(390, 800) } else { vec2(900, 800) })
+      )
+      3 => {
+        game.handle(:release)
+        game.run_for(luck.below(30))
+        game.tap_paper(:knife)
+      }
+      else => {
+        game.handle(:toggle_baker)
+        game.run_for(luck.below(30))
+        game.handle(:toggle_baker)
+      }
+    }
+
+    game.handle(:run(:keep))
+    game.handle(:hold_at_height(luck.below(51)))
+    while game.world.take_copies().is_empty() { game.step() }
+    expect game.is_paper_down()
+  }
 }
