@@ -1,5 +1,6 @@
 // The world, with the baker and the visitor who share it. The page sends requests here.
 import shading { Vec2, vec2 }
+import ./baking/bake
 import ./baking/baker { Baker, Job }
 import ./baking/chores { Chore, careful_tilt, downhill }
 import ./baking/lace { Pattern }
@@ -146,25 +147,31 @@ fn Game.resize(edit self, resized: View) {
 }
 
 fn Game.hold_at_height(edit self, height: Int) {
-  if not @baker.is_on_errand() { @call_off() }
+  @take_over()
   @baker.lay_at(height)
-  if not @baker.has_paper_on_errand() { @world.hand.goal.raise = F32(height) }
+  if @baker.has_paper_on_errand() or @visitor.is_carrying() { return }
+  @world.hand.goal.raise = F32(height)
 }
 
 fn Game.hold_at_tilt(edit self, tilt: F32) {
-  if not @baker.is_on_errand() { @call_off() }
+  @take_over()
   if not @baker.has_paper_on_errand() { @world.hand.goal.lean = downhill * tilt }
 }
 
 fn Game.turn_to(edit self, turn: Turn) {
-  if not @baker.is_on_errand() { @call_off() }
+  @take_over()
   if not @baker.has_paper_on_errand() { @world.turn_paper(turn) }
+}
+
+// A slider disturbs neither an errand nor paper that's in the hand.
+fn Game.take_over(edit self) {
+  if not @baker.is_on_errand() and not @visitor.is_carrying() { @call_off() }
 }
 
 // Stops whatever the baker or the pointer is doing.
 fn Game.call_off(edit self) {
   @visitor.let_go(edit @world, edit @baker)
-  @baker.ask(edit @world, [])
+  @baker.stop(edit @world)
 }
 
 fn Game.run(edit self, errand: Errand) {
@@ -206,7 +213,7 @@ fn Game.chores_for(edit self, job: Job) -> List<Chore> {
   }
 
   claim every chore in result {
-    if chore is :lay(raise) { identical(raise, F32(@baker.height)) }
+    if chore is :lay(_, raise) { identical(raise, F32(@baker.height)) }
   }
 
   // Keeping doesn't handle the paper, and only the sheet that was asked for comes from the drawer.
@@ -217,7 +224,7 @@ fn Game.chores_for(edit self, job: Job) -> List<Chore> {
   }
 
   take_off = recipes.take_off(careful_tilt)
-  lay: List<Chore> = [:lay(F32(@baker.height))]
+  lay: List<Chore> = [:lay(bake.center, F32(@baker.height))]
   match job {
     :dust(powder) => [:sift(powder, recipes.whole)]
     :lay_on => lay

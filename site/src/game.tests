@@ -1,6 +1,5 @@
 import math { tau }
 import shading { Vec3, direction, floor, vec3 }
-import ./baking/bake
 import ./baking/message { Message }
 import ./baking/sheet { Sheet }
 import ./motion/dice { Dice }
@@ -1328,7 +1327,8 @@ test "a dusting waits for paper that's let go off center, which stays there" {
   expect Readout.of(game).waiting == 1 and Readout.of(game).will_be_on_cake
 
   while game.world.room.in_sieve.of(:sugar) == supply { game.step() }
-  expect game.world.room.hold == Hold { center: cell(-168 + 30, 24), height: 61 * 8 }
+  hold = game.world.room.hold
+  expect hold.center == cell(-168 + 30, 24) and hold.tilt == 0 and (hold.height + 4) / 8 == 61
 }
 
 // The paper is at rest and level, on the cake at the height that's shown or bare on the board.

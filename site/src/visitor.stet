@@ -27,11 +27,6 @@ const widening_each_step: F32 = 0.1
 // Paper that's held by its very edge sags by this many degrees.
 const sag: F32 = 3
 
-// A stencil that's let go this near the cake's center is lined up with it. Farther off it stays
-// where it is, for an offset print, unless it's beyond the second distance.
-const snap_distance: F32 = 12
-const widest_offset: F32 = 70
-
 // `seen` is where the paper was grabbed, in the picture, and `at` is where the paper was then.
 type Grasp = nothing | shaking | cutting(Nick) | carrying(seen: Vec2, at: Vec2)
 
@@ -53,7 +48,7 @@ pub fn Visitor.new() -> Visitor { Visitor {} }
 
 pub spec fn Visitor.is_pressing(self) -> Bool { @grasp is not :nothing }
 
-pub spec fn Visitor.is_carrying(self) -> Bool { @grasp is :carrying(_, _) }
+pub fn Visitor.is_carrying(self) -> Bool { @grasp is :carrying(_, _) }
 
 pub fn Visitor.choose(edit self, tool: Tool) {
   @tool = tool
@@ -80,9 +75,9 @@ pub fn Visitor.press(edit self, edit world: World, edit baker: Baker, view: View
     return
   }
 
-  if baker.is_on_duty { baker.ask(edit world, []) }
+  if baker.is_on_duty { baker.stop(edit world) }
   if @tool is :sieve(_) {
-    if baker.is_sifting() { baker.ask(edit world, []) }
+    if baker.is_sifting() { baker.stop(edit world) }
     (@grasp, @spot, @shakes_left) = (:shaking, place_under(world, view, seen), shortest_shake)
     world.sieves.start_at(@spot)
     return
@@ -90,7 +85,7 @@ pub fn Visitor.press(edit self, edit world: World, edit baker: Baker, view: View
 
   paper = world.hand.pose
   from_center = paper_under(paper, view, seen) else return
-  baker.ask(edit world, [])
+  baker.stop(edit world)
   if @tool == :knife {
     on_paper = knife_under(world, view, seen)
     @grasp = :cutting(Nick { at: on_paper, radius: slit_radius })
@@ -108,7 +103,7 @@ pub fn Visitor.press(edit self, edit world: World, edit baker: Baker, view: View
 pub fn Visitor.release(edit self, edit world: World, edit baker: Baker) {
   match replace(edit @grasp, :nothing) {
     :cutting(_) => world.put_knife_down()
-    :carrying(_, _) => @set_down(edit world, edit baker)
+    :carrying(_, _) => baker.set_down(edit world)
     :shaking | :nothing => {}
   }
 }
@@ -117,18 +112,6 @@ pub fn Visitor.release(edit self, edit world: World, edit baker: Baker) {
 pub fn Visitor.let_go(edit self, edit world: World, edit baker: Baker) {
   @release(edit world, edit baker)
   @shakes_left = 0
-}
-
-fn Visitor.set_down(self, edit world: World, edit baker: Baker) {
-  held = world.hand.goal
-  offset = (held.at - bake.center).length()
-  if not held.is_over_cake() {
-    baker.ask(edit world, [:carry_off, :tip])
-  } else if snap_distance < offset < widest_offset {
-    world.hand.goal = Pose { at: held.at, raise: F32(baker.height) }
-  } else {
-    baker.ask(edit world, [:lay(F32(baker.height))])
-  }
 }
 
 pub fn Visitor.step(edit self, edit world: World, baker: Baker, view: View) {

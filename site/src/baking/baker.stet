@@ -27,6 +27,7 @@ pub type Job =
 // `height` is the visitor's choice of how high the paper is laid.
 // `steps` is how long the first of the chores has taken so far.
 // `has_laid_paper` lasts from when a baker on duty has laid it until the lift begins.
+// `is_paper_loose` lasts from when the paper leaves the visitor's hand until it's been set down.
 pub type Baker {
   pub readonly is_on_duty: Bool,
   pub readonly waiting: List<Job> = [],
@@ -34,6 +35,7 @@ pub type Baker {
   chores: List<Chore>,
   steps: Int = 0,
   has_laid_paper: Bool = false,
+  is_paper_loose: Bool = false,
   cakes_planned: Size = 0,
 }
 
@@ -52,7 +54,11 @@ pub spec fn Baker.has_same_chores(self, was: Baker) -> Bool {
     and @steps == was.steps
     and @chores.size == was.chores.size
     and every index, chore in was.chores {
-      if chore is :lay(_) { @chores[index] is :lay(_) } else { identical(@chores[index], chore) }
+      if chore is :lay(at, _) {
+        @chores[index] is :lay(now_at, _) and identical(now_at, at)
+      } else {
+        identical(@chores[index], chore)
+      }
     }
 }
 
@@ -81,7 +87,9 @@ pub fn Baker.step(edit self, edit world: World) {
 
   if @chores[0].handles_paper() { @has_laid_paper = false }
   if @chores[0].work(edit world, @steps) {
-    if @chores.remove(0) is :lay(_) { @has_laid_paper = @is_on_duty }
+    done = @chores.remove(0)
+    if done is :lay(_, _) { @has_laid_paper = @is_on_duty }
+    if done.puts_paper_down() { @is_paper_loose = false }
     @steps = 0
   } else {
     @steps += 1
@@ -112,7 +120,7 @@ pub fn Baker.leaves_paper_on_cake(self, world: World) -> Bool {
   }
 
   if @is_on_errand() and @chores.last_where(chore => chore.handles_paper()) is some(last) {
-    return last is :lay(_)
+    return last is :lay(_, _)
   }
 
   world.hand.goal.is_over_cake()
@@ -132,8 +140,17 @@ fn Baker.decorate(edit self, edit world: World, flavor: Flavor, folds: Int) -> L
 
 // A job waits for the errands before it, but takes over from a baker who's on duty.
 pub fn Baker.add_job(edit self, edit world: World, job: Job) {
-  if @is_on_duty { @ask(edit world, []) }
+  if @is_on_duty { @stop(edit world) }
+
+  // If the setting down of carried paper was called off, that's done first.
+  if @is_paper_loose and not @is_busy() { @set_down(edit world) }
   @waiting.push(job)
+}
+
+// Takes the paper from where the visitor's hand has left it.
+pub fn Baker.set_down(edit self, edit world: World) {
+  @stop(edit world)
+  (@chores, @is_paper_loose) = (recipes.set_down(world.hand.goal, F32(@height)), true)
 }
 
 // The job whose turn has come, if there is one.
@@ -150,11 +167,11 @@ pub fn Baker.begin_next_job(edit self, edit world: World, take plan: List<Chore>
 // Changes the height at which errands lay the paper, even the one that's in hand.
 pub fn Baker.lay_at(edit self, height: Int) {
   @height = height
-  @chores = @chores.map(chore => if chore is :lay(_) { :lay(F32(height)) } else { chore })
+  @chores = @chores.map(chore => if chore is :lay(at, _) { :lay(at, F32(height)) } else { chore })
 }
 
-// Drops whatever is in hand and all that's waiting, goes off duty, and does these instead.
-pub fn Baker.ask(edit self, edit world: World, take errands: List<Chore>) {
+// Drops whatever is in hand and all that's waiting, and goes off duty.
+pub fn Baker.stop(edit self, edit world: World) {
   world.put_knife_down()
   @hand_over_paper(edit world)
   if @is_busy() {
@@ -163,7 +180,7 @@ pub fn Baker.ask(edit self, edit world: World, take errands: List<Chore>) {
     (world.paper_away.is_wanted, world.cake_away.is_wanted) = (false, false)
   }
 
-  (@is_on_duty, @waiting, @chores, @steps) = (false, [], errands, 0)
+  (@is_on_duty, @waiting, @chores, @steps) = (false, [], [], 0)
 }
 
 // The height of paper that the baker has laid becomes the visitor's choice. Paper that's only on
@@ -171,7 +188,7 @@ pub fn Baker.ask(edit self, edit world: World, take errands: List<Chore>) {
 fn Baker.hand_over_paper(edit self, edit world: World) {
   edit goal = world.hand.goal
   if @has_laid_paper { @height = round(goal.raise).to_int_clamped() }
-  is_coming_down = @chores.first() is some(:lay(_)) and goal.at == bake.center
+  is_coming_down = @chores.first() is some(:lay(at, _)) and goal.at == at
   if replace(edit @has_laid_paper, false) or is_coming_down { goal.raise = F32(@height) }
 }
 
@@ -183,7 +200,7 @@ pub fn Baker.resume(edit self, edit world: World) {
     plan = recipes.take_off(careful_tilt) + @decorate(edit world, flavor, folds)
   }
 
-  @ask(edit world, plan)
+  @stop(edit world)
   world.sieves.put_down()
-  @is_on_duty = true
+  (@is_on_duty, @chores) = (true, plan)
 }

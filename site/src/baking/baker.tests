@@ -34,7 +34,7 @@ test "a baker who's interrupted at any point leaves things level and in sight, a
   set_time_limit(5m)
   var world = World(1), baker = Baker(edit world)
   _ = work_for(edit baker, edit world, each(1, 5, 12, 16, 24, 25, 27, 29))
-  baker.ask(edit world, [])
+  baker.stop(edit world)
   _ = work_for(edit baker, edit world, 2)
   expect baker.doing(world) is none and world.room.hold.tilt == 0 and world.knife is none
   expect world.cake_away.amount == 0 and world.paper_away.amount == 0 and world.sieves.aim is none

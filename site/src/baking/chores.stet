@@ -23,7 +23,7 @@ pub type Chore =
   | keep(Facing)
   | cut(Pattern, List<Stroke>)
   | write(Message, List<Stroke>)
-  | lay(raise: F32)
+  | lay(at: Vec2, raise: F32)
   | sift(Powder, Zone)
   | lift(tilt: F32)
   | carry_off
@@ -56,8 +56,8 @@ pub fn Chore.title(self, world: World) -> Text {
     :keep(_) => "Keeping the stencil"
     :cut(pattern, _) => "Cutting a stencil: {pattern.title.lower_ascii()}"
     :write(_, _) => "Cutting a stencil: words"
-    :lay(raise) if raise > 20 => "Holding the stencil high, for a soft print"
-    :lay(_) => "Laying the stencil on the cake"
+    :lay(_, raise) if raise > 20 => "Holding the stencil high, for a soft print"
+    :lay(_, _) => "Laying the stencil on the cake"
     :sift(powder, _) => "Sifting {powder.title.lower_ascii()}"
     :lift(tilt) if tilt > careful_tilt => "Lifting the stencil, a little too steeply"
     :lift(_) | :carry_off => "Lifting the stencil away"
@@ -71,10 +71,13 @@ pub fn Chore.title(self, world: World) -> Text {
 pub fn Chore.handles_paper(self) -> Bool {
   match self {
     :fetch_paper | :fetch_kept(_, _) | :cut(_, _) | :write(_, _) => true
-    :lay(_) | :lift(_) | :carry_off | :tip => true
+    :lay(_, _) | :lift(_) | :carry_off | :tip => true
     :keep(_) | :sift(_, _) | :admire(_) | :sweep | :serve(_, _) => false
   }
 }
+
+// Once it's done, the paper is at rest on the cake or the board.
+pub fn Chore.puts_paper_down(self) -> Bool { self is :lay(_, _) | :tip }
 
 // `step` counts from 0 for each chore. Returns true once the chore is done.
 pub fn Chore.work(self, edit world: World, step: Int) -> Bool {
@@ -89,7 +92,7 @@ pub fn Chore.work(self, edit world: World, step: Int) -> Bool {
     :cut(pattern, strokes) => cut(edit world, pattern.sheet_name(), strokes, step)
     :write(message, strokes) =>
       cut(edit world, message.title(), strokes, step, at_once: strokes.size.ceil_div(writing_turns))
-    :lay(raise) => carry(edit world, Pose { at: bake.center, raise })
+    :lay(at, raise) => carry(edit world, Pose { at, raise })
     :sift(powder, zone) => sift(edit world, powder, zone, step)
     :lift(tilt) => lift(edit world, tilt, seconds)
     :carry_off => carry(edit world, Pose { at: board_center })

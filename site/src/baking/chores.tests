@@ -17,7 +17,11 @@ fn finish(edit world: World, chores: [Chore]) {
 fn dusted() -> World {
   var world = World(1)
   petals = lace.design(:blossom, 6, edit world.dice)
-  finish(edit world, [:cut(:blossom, petals), :lay(0), :sift(:sugar, Zone { from: 0, to: 60 })])
+  finish(edit world, [
+    :cut(:blossom, petals),
+    :lay(bake.center, 0),
+    :sift(:sugar, Zone { from: 0, to: 60 }),
+  ])
   world
 }
 
@@ -39,7 +43,7 @@ test "a steep lift is a landslide, and the verdict counts its grains" {
 
 test "the spiral dusts its zone evenly" {
   var world = World(1)
-  finish(edit world, [:lay(0), :sift(:cocoa, Zone { from: 0, to: 120 })])
+  finish(edit world, [:lay(bake.center, 0), :sift(:cocoa, Zone { from: 0, to: 120 })])
   for distance in 0..100 by 10 {
     patch = Grid.around(cell_of(direction(F32(distance)) * F32(distance)), 5)
     grains = List.filled_by(100, k => world.room.stencil.pile(patch.cell_at(k)).size).sum()

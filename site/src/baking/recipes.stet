@@ -1,5 +1,6 @@
 // The baker's plans: which stencils and powders go on each cake, and in what order.
 import ../motion/dice { Dice }
+import ../motion/hand { Pose }
 import ../rules/powder { Powder }
 import ./bake { Flavor }
 import ./chores { Chore, Zone, careful_tilt }
@@ -9,11 +10,16 @@ pub const whole = Zone { from: 0, to: 126 }
 const middle = Zone { from: 0, to: 68 }
 const border = Zone { from: 72, to: 126 }
 
+// A stencil that's let go this near the cake's center is lined up with it. Farther off it stays
+// where it is, for an offset print, unless it's beyond the second distance.
+const snap_distance: F32 = 12
+const widest_offset: F32 = 70
+
 // The first cake's stencil is already cut, so that there's a print to see within seconds.
 pub fn opening() -> List<Chore> {
   [
     :admire(0.8),
-    :lay(0),
+    :lay(bake.center, 0),
     :sift(:sugar, Zone { from: 0, to: 84 }),
     :sift(:raspberry, Zone { from: 90, to: 126 }),
   ]
@@ -22,6 +28,12 @@ pub fn opening() -> List<Chore> {
 }
 
 pub fn take_off(tilt: F32) -> List<Chore> { [:lift(tilt), :carry_off, :tip] }
+
+pub fn set_down(held: Pose, raise: F32) -> List<Chore> {
+  if not held.is_over_cake() { return [:carry_off, :tip] }
+  offset = (held.at - bake.center).length()
+  [:lay(if snap_distance < offset < widest_offset { held.at } else { bake.center }, raise)]
+}
 
 pub fn new_stencil(pattern: Pattern, folds: Int, edit dice: Dice) -> List<Chore> {
   [:fetch_paper, :cut(pattern, lace.design(pattern, folds, edit dice))]
@@ -39,10 +51,10 @@ pub fn decorate(flavor: Flavor, folds: Int, turn: Size, edit dice: Dice) -> List
   fine = [Pattern.doily, :wreath, :doily, :snowflake][turn % 4]
   raise: F32 = if dice.chance(0.4) { dice.between(30, 45) } else { 0 }
   new_stencil(broad, folds, edit dice)
-    + [:lay(raise), :sift(inner, middle), :sift(outer, border)]
+    + [:lay(bake.center, raise), :sift(inner, middle), :sift(outer, border)]
     + take_off(tilt_for(min(inner.grip, outer.grip), slips: turn % 5 == 2))
     + new_stencil(fine, folds, edit dice)
-    + [:lay(0), :sift(finish, whole)]
+    + [:lay(bake.center, 0), :sift(finish, whole)]
     + take_off(tilt_for(finish.grip, slips: turn % 3 == 0))
     + [:admire(6)]
 }

@@ -1,7 +1,10 @@
 // These use the picture with a keyboard alone.
 import shading { Vec3, vec3 }
 import test_tabs { BrowserTab, becomes_true, css, wait }
-import ../looking { is_chocolate, is_green, is_paper, is_wood, look, open_kitchen, pixel_of }
+import ../looking {
+  is_chocolate, is_green, is_paper, is_wood, look, open_kitchen, open_stopped, pixel_of, status,
+  touch,
+}
 
 with test_tabs
 
@@ -99,4 +102,26 @@ test "a click doesn't take the sieve from someone who's holding Space" {
   wait(500ms)
   [_, on_paper, on_cake, on_table, _] = tab.texts(css(".ledger dd")) else never
   expect on_cake != counts[2] and on_paper == "0" and on_table == "0"
+}
+
+test "a second finger turns the paper that the first is carrying, and an errand waits for it" {
+  set_time_limit(480s)
+  tab = open_stopped()
+  tab.press("h")
+  touch(tab, vec3(176, 24, 4))
+  wait(500ms)
+  slider = tab.bounding_box(css(".turn input"))
+  tab.finger_down(css(".turn input"), slider.width * 0.75, slider.height / 2, finger: 2)
+  tab.finger_move(css(".turn input"), slider.width, slider.height / 2, finger: 2)
+  tab.finger_up(finger: 2)
+  wait(200ms)
+  expect tab.value("Turn") == "180"
+
+  (x, y) = pixel_of(tab, vec3(-168 + 30, 24, 4))
+  tab.finger_move(css("canvas"), x, y)
+  wait(200ms)
+  tab.finger_up()
+  tab.press("d")
+  wait(100ms)
+  expect status(tab) == "Laying the stencil on the cake. 1 waiting." and tab.is_visible("Lift off")
 }
