@@ -7,6 +7,7 @@ import ./baking/drawer
 import ./baking/message
 import ./game { Game }
 import ./page/canvas { Picture }
+import ./page/clicks
 import ./page/controls { Controls, commands }
 import ./page/heading { Heading }
 import ./page/session { send }
@@ -47,7 +48,7 @@ view Page() {
     }
     if @shows_words { <WordsBox on.close={@shows_words = false}/> }
     if @shows_help { <Help on.close={@shows_help = false}/> }
-    <toasts.ToastList/>
+    <toasts.ToastList on.pointerup={clicks.note(event)}/>
     <tooltips.Tooltips/>
   </main>
 }
@@ -86,6 +87,8 @@ view Help(on.close) {
       "With a keyboard, Tab to the picture. The arrows point, Shift hurries them, and Space presses."
     </p>
     <shortcuts.Sheet commands={commands}/>
-    <footer><button class="primary" on.click={on.close()}>"Close"</button></footer>
+    <footer on.pointerup={clicks.note(event)}>
+      <button class="primary" on.click={on.close()}>"Close"</button>
+    </footer>
   </dialog.Dialog>
 }

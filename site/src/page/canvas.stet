@@ -3,6 +3,7 @@
 import browser
 import page
 import shading { Vec2, vec2 }
+import ./clicks
 import ./session { send }
 
 // Only the first to press holds the tool.
@@ -45,8 +46,8 @@ pub view Picture() {
     send(:point(@place))
   }
 
-  fn press(presser: Holder) {
-    if @holder != :nobody { return }
+  fn press(presser: Holder, time_stamp: F64) {
+    if @holder != :nobody or clicks.is_too_soon(time_stamp) { return }
     @holder = presser
     send(:press)
   }
@@ -60,7 +61,7 @@ pub view Picture() {
   fn on_pointer_down(event: PointerEvent) {
     if event.button != 0 { return }
     follow(event)
-    press(:pointer(event.id))
+    press(:pointer(event.id), event.time_stamp)
   }
 
   fn on_key_down(event: KeyEvent) {
@@ -71,7 +72,7 @@ pub view Picture() {
     } else if event.key == " " and not event.repeat {
       event.prevent_default()
       move_ring(Vec2.zero(), 0.0)
-      press(:space_bar)
+      press(:space_bar, event.time_stamp)
     }
   }
 

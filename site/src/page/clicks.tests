@@ -29,7 +29,12 @@ test "a double click on Hearts cuts and lays them, and one on a bin only throws 
   for key in ["1", "p", "p"] { tab.press(key) }
   wait(300ms)
   tab.click("New stencil")
-  click_twice(tab, "Throw away My hearts (2)")
+  if each(true, false) {
+    click_twice(tab, "Throw away My hearts (2)")
+  } else {
+    tab.double_click("Throw away My hearts (2)")
+  }
+
   wait(1s)
   expect ledger(tab) == [8_000_000, 0, 0, 0, 0]
   tab.click("New stencil")

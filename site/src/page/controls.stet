@@ -7,6 +7,7 @@ import ../game { Request }
 import ../motion/hand { highest_raise, steepest_tilt }
 import ../rules/powder { Powder }
 import ../visitor { Tool }
+import ./clicks
 import ./kept { KeptItems }
 import ./session { send }
 
@@ -150,11 +151,16 @@ view Errands(on.words) {
     <menus.Menu class="ghost tall" popup_label="Patterns">
       view label() { <Icon name={icons.snowflake}/><span>"New stencil"</span> }
       for pattern in Pattern.all {
-        <menus.MenuItem on.click={send(:run(:new_stencil(pattern)))}>
+        <menus.MenuItem
+          on.pointerup={clicks.note(event)}
+          on.click={send(:run(:new_stencil(pattern)))}
+        >
           {pattern.title}
         </menus.MenuItem>
       }
-      <menus.MenuItem aria-keyshortcuts="w" on.click={on.words()}>"Words…"</menus.MenuItem>
+      <menus.MenuItem aria-keyshortcuts="w" on.pointerup={clicks.note(event)} on.click={on.words()}>
+        "Words…"
+      </menus.MenuItem>
       <KeptItems/>
     </menus.Menu>
     <button class="ghost tall" data-tip="Copy it into the drawer" on.click={send(:run(:keep))}>

@@ -6,6 +6,7 @@ import widgets/menus
 import widgets/toasts
 import ../baking/drawer { Entry, Kept, capacity }
 import ../baking/sheet { NamedSheet }
+import ./clicks
 import ./session { send }
 import ./sheet_picture { SheetPicture }
 
@@ -46,7 +47,7 @@ pub view KeptItems() {
     if @is_for_this_visit { <small class="warning">{not_stored}</small> }
     for kept in @stencils {
       <div class="kept">
-        <menus.MenuItem on.click={send(:run(:reuse(kept.sheet)))}>
+        <menus.MenuItem on.pointerup={clicks.note(event)} on.click={send(:run(:reuse(kept.sheet)))}>
           <SheetPicture
             paper={kept.sheet.paper}
             style.rotate="{kept.sheet.turn}deg"
@@ -54,7 +55,11 @@ pub view KeptItems() {
           />
           <span>{kept.sheet.name}</span>
         </menus.MenuItem>
-        <menus.MenuItem aria-label="Throw away {kept.sheet.name}" on.click={throw_away(kept)}>
+        <menus.MenuItem
+          aria-label="Throw away {kept.sheet.name}"
+          on.pointerup={clicks.note(event)}
+          on.click={throw_away(kept)}
+        >
           <Icon name={icons.trash}/>
         </menus.MenuItem>
       </div>

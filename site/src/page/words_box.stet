@@ -2,6 +2,7 @@
 import widgets/dialog
 import ../baking/message { Message, longest_line, most_lines }
 import ../baking/words { Words }
+import ./clicks
 import ./session { send }
 import ./sheet_picture { SheetPicture }
 
@@ -60,7 +61,7 @@ pub view WordsBox(on.close) {
       </div>
       <label><input type="checkbox" checked={edit @has_border}/>"Lace border"</label>
       <SheetPicture paper={@paper} role="img" aria-label="The sheet, as it will be cut"/>
-      <footer>
+      <footer on.pointerup={clicks.note(event)}>
         <button type="button" on.click={on.close()}>"Cancel"</button>
         <button class="primary" disabled={@fit is none}>"Cut"</button>
       </footer>
