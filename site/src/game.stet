@@ -212,9 +212,7 @@ fn Game.chores_for(edit self, job: Job) -> List<Chore> {
     if chore is :sift(powder, _) { job == :dust(powder) }
   }
 
-  claim every chore in result {
-    if chore is :lay(_, raise) { identical(raise, F32(@baker.height)) }
-  }
+  claim baker.lays_only_at(result, @baker.height)
 
   // Keeping doesn't handle the paper, and only the sheet that was asked for comes from the drawer.
   claim if job == :keep { result is [:keep(_)] }

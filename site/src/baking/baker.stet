@@ -38,6 +38,20 @@ pub type Baker {
   is_paper_loose: Bool = false,
   cakes_planned: Size = 0,
 }
+  claim if @is_on_duty { @waiting.is_empty() } else { not @has_laid_paper }
+  // Off duty, paper is only ever laid at the chosen height.
+  claim @is_on_duty or lays_only_at(@chores, @height)
+  // While the paper is loose, the only errand that can be under way is setting it down.
+  claim if @is_paper_loose and not @is_on_duty {
+    if @chores.last() is some(last) { last.puts_paper_down() } else { @waiting.is_empty() }
+  }
+  claim every method except [step] { @is_paper_loose or not old @is_paper_loose }
+
+pub spec fn lays_only_at(plan: [Chore], height: Int) -> Bool {
+  every chore in plan {
+    if chore is :lay(_, raise) { identical(raise, F32(height)) }
+  }
+}
 
 // The baker is on duty, or a new cake has been asked for and is still owed.
 pub spec fn Baker.may_take_cake(self) -> Bool {
@@ -78,6 +92,9 @@ pub fn Baker.step(edit self, edit world: World) {
       identical(@chores, old @chores)
     }
   }
+
+  // Paper stops being loose only when it's at rest.
+  claim if old @is_paper_loose and not @is_paper_loose { world.hand.has_arrived() }
 
   if @chores.is_empty() and @is_on_duty { @chores = @next_cake(edit world) }
   if @chores.is_empty() { return }
@@ -159,6 +176,10 @@ pub fn Baker.next_job(self) -> Job? {
 }
 
 pub fn Baker.begin_next_job(edit self, edit world: World, take plan: List<Chore>) {
+  // No errand begins until paper that has left the hand is down.
+  proved require not @is_paper_loose
+  proved require lays_only_at(plan, @height)
+
   world.put_knife_down()
   _ = @waiting.remove(0)
   @chores = plan

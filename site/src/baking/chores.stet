@@ -81,6 +81,10 @@ pub fn Chore.puts_paper_down(self) -> Bool { self is :lay(_, _) | :tip }
 
 // `step` counts from 0 for each chore. Returns true once the chore is done.
 pub fn Chore.work(self, edit world: World, step: Int) -> Bool {
+  // Paper is down only once it's at rest, and a laying leaves it level at its own place and height.
+  claim if result and @puts_paper_down() { world.hand.has_arrived() }
+  claim if result and self is :lay(at, raise) { identical(world.hand.goal, Pose { at, raise }) }
+
   seconds = F32(step) * step_seconds
   match self {
     :fetch_paper => clear_paper(edit world) and world.take_new_sheet()

@@ -21,14 +21,18 @@ var requests: List<Request> = []
 var picture: HTMLCanvasElement? = none
 var pixels = Vec2.zero()
 
-// With no GPU there's no picture to point at, but any other request waits for it to come back.
 pub fn send(request: Request) {
-  // Nothing that a button, a slider or a shortcut asks for is lost.
-  claim request is :point(_) | :press
-    or identical(@requests, old @requests + [request])
-    or identical(@requests, old @requests + [:resize(@pixels), request])
+  claim note(request) called
 
   note_size()
+  note(request)
+}
+
+// With no GPU there's no picture to point at, but any other request waits for it to come back.
+fn note(request: Request) {
+  // Nothing that a button, a slider or a shortcut asks for is lost.
+  claim request is :point(_) | :press or identical(@requests, old @requests + [request])
+
   if @has_gpu == true or request is not :point(_) | :press { @requests.push(request) }
 }
 
@@ -37,7 +41,7 @@ fn note_size() {
   canvas = @picture else return
   graphics.resize_to_display(canvas, most_pixels: 3_000_000)
   size = vec2(F32(max(canvas.width, 1)), F32(max(canvas.height, 1)))
-  if replace(edit @pixels, size) != size { @requests.push(:resize(size)) }
+  if replace(edit @pixels, size) != size { note(:resize(size)) }
 }
 
 // A browser may take its GPU away, as after a long sleep, and then have none for a while.
