@@ -50,6 +50,8 @@ pub type World {
   claim every method except [step, move_paper, bring_cake] {
     @spilled - old @spilled == @room.on_cake.tally.total() - old @room.on_cake.tally.total()
   }
+  claim every method except [step, move_paper] { @spilled >= old @spilled }
+  claim every method except [step, move_paper, take_verdict] { @verdict == old @verdict }
 
 // How the lifting of a loaded stencil turned out.
 pub type Verdict = crisp | landslide(grains: Int)
@@ -64,6 +66,8 @@ pub fn World.new(seed: u32) -> World {
 }
 
 pub fn World.step(edit self) {
+  spec was_over = not old @hand.pose.is_clear_of_cake()
+
   // The rules see the paper where the hand has it.
   claim @room.hold == @hand.pose.hold()
 
@@ -73,6 +77,14 @@ pub fn World.step(edit self) {
   // A step takes grains off the paper only where they're counted.
   claim never uses Kitchen.cut
   claim never uses Kitchen.slide except [World.slide]
+
+  // The count starts afresh only as the paper comes or goes, and it decides the verdict.
+  claim was_over == @hand.pose.is_clear_of_cake() or @spilled >= old @spilled
+  claim if not was_over or not @hand.pose.is_clear_of_cake() {
+    @verdict == old @verdict
+  } else if old @spilled > 0 {
+    @verdict == some(:landslide(old @spilled))
+  }
 
   @steps += 1
   @paper_away.step()
@@ -87,16 +99,6 @@ pub fn World.step(edit self) {
 }
 
 fn World.move_paper(edit self) {
-  spec was_over = not old @hand.pose.is_clear_of_cake()
-
-  // The count starts afresh only as the paper comes or goes, and it decides the verdict.
-  claim @spilled == if was_over == @hand.pose.is_clear_of_cake() { 0 } else { old @spilled }
-  claim if not was_over or not @hand.pose.is_clear_of_cake() {
-    @verdict == old @verdict
-  } else if old @spilled > 0 {
-    @verdict == some(:landslide(old @spilled))
-  }
-
   was_clear = @hand.pose.is_clear_of_cake()
   @hand.step()
   @room.move_stencil(@hand.pose.hold())

@@ -40,7 +40,13 @@ pub fn blank_margin(at: Cell) -> Margin {
 }
 
 pub fn cut(edit room: Kitchen, stroke: Stroke) {
-  follow(stroke, (at, margin) => room.cut(at, margin))
+  claim room.keeps_print(old room)
+
+  follow(stroke, (at, margin) => {
+    invariant room.keeps_print(old room)
+
+    room.cut(at, margin)
+  })
 }
 
 // Tells `trim` how close the stroke comes to each cell that's near it.
@@ -85,9 +91,13 @@ fn distance_outside(from: Nick, to: Nick, at: Vec2) -> F32 {
 
 // Lets any scrap that's been cut all the way around drop out.
 pub fn drop_scraps(edit room: Kitchen) {
+  claim room.keeps_print(old room)
+
   attached = attached_to_rim(room)
   gone = margin_of(-widest_margin)
   for index in 0..stencil.cells.size() {
+    invariant room.keeps_print(old room)
+
     if attached[index] or room.stencil.margins[index] <= gone { continue }
 
     // A hole's cell that borders the remaining paper keeps its margin, which shapes that edge.

@@ -25,6 +25,7 @@ pub data Fall { powder: Powder, above: Cell, onto: Cell }
 // `downhill` is a direction on the paper, and has a length of 1.
 pub fn slide(edit room: Kitchen, edit dice: Dice, downhill: Vec2, step: Int) -> List<Fall> {
   claim room.keeps_gripped_load(old room)
+  claim room.keeps_print(old room)
 
   if room.hold.tilt <= least_grip { return [] }
   one_in = 5 * max(room.stencil.load.tally.total(), heavy_load) / heavy_load
@@ -33,12 +34,16 @@ pub fn slide(edit room: Kitchen, edit dice: Dice, downhill: Vec2, step: Int) -> 
   var loaded = piles_over(0, room.stencil.load, stencil.cells, step), fallen = List<Fall>()
   if downhill.x > 0 { loaded.reverse() }
   for index in loaded {
+    invariant room.keeps_print(old room)
+
     from = stencil.cells.cell_at(index)
     depth = room.stencil.load.depth(index)
     excess = F32(room.hold.tilt - grain_in(room.stencil.load.faces[index], 0).grip)
     if excess <= hold_of_patch(point_of(from), downhill) - F32(depth) * 0.1 { continue }
 
     for _ in 0..depth.ceil_div(one_in) {
+      invariant room.keeps_print(old room)
+
       run = downhill * dice.between(1, 3 + excess * 1.4) + dice.scatter() * 1.5
       powder = grain_in(room.stencil.load.faces[index], 0)
       if room.slide(from, from.plus(cell_of(run)), dice.drift()) is :fell(above, onto) {

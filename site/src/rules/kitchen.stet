@@ -92,6 +92,10 @@ pub type Kitchen {
   claim every method except [move_stencil] { @hold == old @hold }
   claim every method except [turn_stencil, change_stencil] { @turn == old @turn }
   claim every method except [change_cake] { identical(@cake, old @cake) }
+  // Only a slip, the fruit or a new cake takes a grain off the cake.
+  claim every method except [slip, soak, change_cake] {
+    every powder: Powder { @on_cake.tally.of(powder) >= (old @on_cake).tally.of(powder) }
+  }
   // What has dissolved never comes back, though it leaves with its cake.
   claim every method except [change_cake] {
     every powder: Powder { @dissolved.of(powder) >= (old @dissolved).of(powder) }
@@ -170,6 +174,11 @@ pub spec fn Kitchen.keeps_gripped_load(self, was: Kitchen) -> Bool {
   every powder: Powder {
     @hold.tilt > powder.grip or @stencil.load.tally.of(powder) >= was.stencil.load.tally.of(powder)
   }
+}
+
+// The cake has lost none of any powder.
+pub spec fn Kitchen.keeps_print(self, was: Kitchen) -> Bool {
+  every powder: Powder { @on_cake.tally.of(powder) >= was.on_cake.tally.of(powder) }
 }
 
 // ## Falling
@@ -429,6 +438,7 @@ pub fn Kitchen.cut(edit self, at: Cell, margin: stencil.Margin) {
   while margin <= 0 and not @stencil.pile(at).is_empty() {
     invariant @pile(below) + @stencil.pile(at).reversed()
       == was.pile(below) + was.stencil.pile(at).reversed()
+    invariant @keeps_print(was)
 
     @spill(at, onto)
   }
