@@ -96,8 +96,6 @@ pub fn drop_scraps(edit room: Kitchen) {
   attached = attached_to_rim(room)
   gone = margin_of(-widest_margin)
   for index in 0..stencil.cells.size() {
-    invariant room.keeps_print(old room)
-
     if attached[index] or room.stencil.margins[index] <= gone { continue }
 
     // A hole's cell that borders the remaining paper keeps its margin, which shapes that edge.

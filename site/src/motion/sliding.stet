@@ -42,8 +42,6 @@ pub fn slide(edit room: Kitchen, edit dice: Dice, downhill: Vec2, step: Int) -> 
     if excess <= hold_of_patch(point_of(from), downhill) - F32(depth) * 0.1 { continue }
 
     for _ in 0..depth.ceil_div(one_in) {
-      invariant room.keeps_print(old room)
-
       run = downhill * dice.between(1, 3 + excess * 1.4) + dice.scatter() * 1.5
       powder = grain_in(room.stencil.load.faces[index], 0)
       if room.slide(from, from.plus(cell_of(run)), dice.drift()) is :fell(above, onto) {

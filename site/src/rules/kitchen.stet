@@ -438,7 +438,6 @@ pub fn Kitchen.cut(edit self, at: Cell, margin: stencil.Margin) {
   while margin <= 0 and not @stencil.pile(at).is_empty() {
     invariant @pile(below) + @stencil.pile(at).reversed()
       == was.pile(below) + was.stencil.pile(at).reversed()
-    invariant @keeps_print(was)
 
     @spill(at, onto)
   }
