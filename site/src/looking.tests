@@ -26,10 +26,16 @@ pub fn open_stopped(width: Int = 800, height: Int = 600) -> BrowserTab {
 // Blank paper is on the board, and the knife cuts only where it is.
 pub fn open_blank(width: Int = 800, height: Int = 600) -> BrowserTab {
   tab = open_stopped(width, height)
-  choose(tab, "Blank paper")
-  wait_for_errand(tab)
+  take_blank_paper(tab)
   tab.click("Repeat")
   tab
+}
+
+// The sheet can be there within the half second in which the picture takes no press.
+pub fn take_blank_paper(tab: BrowserTab) {
+  choose(tab, "Blank paper")
+  wait(500ms)
+  wait_for_errand(tab)
 }
 
 pub fn choose(tab: BrowserTab, item: Str) {

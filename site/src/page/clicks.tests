@@ -1,7 +1,7 @@
 // A menu or a box closes at a double click's first half, which uncovers the picture.
 import shading { vec3 }
 import test_tabs { BrowserTab, css, role, wait }
-import ../looking { choose, hold_over, ledger, open_stopped, wait_for_errand }
+import ../looking { hold_over, ledger, open_stopped, take_blank_paper, wait_for_errand }
 
 with test_tabs
 
@@ -19,8 +19,7 @@ fn click_twice(tab: BrowserTab, target: Str) {
 test "a double click on Hearts cuts and lays them, and one on a bin only throws a stencil away" {
   set_time_limit(960s)
   tab = open_stopped(1280, 800)
-  choose(tab, "Blank paper")
-  wait_for_errand(tab)
+  take_blank_paper(tab)
   tab.click("New stencil")
   click_twice(tab, "Hearts")
   wait_for_errand(tab)

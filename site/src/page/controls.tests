@@ -4,7 +4,7 @@ import test_tabs { BrowserTab, TestColor, becomes_true, css, role, wait }
 import ../looking {
   is_about, is_blue_paint, is_china, is_chocolate, is_green, is_paper, is_pink, is_sponge, is_sugar,
   is_tinged_green, is_wood, hold_over, ledger, look, open_kitchen, pixel_of, point_at, status,
-  wait_for_errand,
+  take_blank_paper, wait_for_errand,
 }
 import ../motion/sieves { resting_place }
 import ../picture/view { View }
@@ -69,9 +69,7 @@ test "powder falls from the sieve, lands where the pointer is, and is counted th
 test "the knife follows the pointer, and cuts holes that show the board" {
   set_time_limit(240s)
   tab = open_kitchen()
-  tab.click("New stencil")
-  tab.click("Blank paper")
-  wait_for_errand(tab)
+  take_blank_paper(tab)
   hold_over(tab, vec3(176 + 80, 24, 4), 2s)
   wait(100ms)
 
@@ -89,9 +87,7 @@ test "the knife follows the pointer, and cuts holes that show the board" {
 test "Repeat starts on, and once it's off the knife cuts only where it is" {
   set_time_limit(240s)
   tab = open_kitchen()
-  tab.click("New stencil")
-  tab.click("Blank paper")
-  wait_for_errand(tab)
+  take_blank_paper(tab)
   expect tab.is_checked("Repeat")
   tab.click("Repeat")
   hold_over(tab, vec3(176 + 80, 24, 4), 2s)
@@ -193,9 +189,7 @@ test "the old cake rises out of the picture, and the new one comes down onto the
 test "specks fall through the holes of a high stencil, and the paper hides those behind it" {
   set_time_limit(960s)
   tab = open_kitchen()
-  tab.click("New stencil")
-  tab.click("Blank paper")
-  wait_for_errand(tab)
+  take_blank_paper(tab)
   for y in [0, 130] { hold_over(tab, vec3(176, 24 + F32(y), 4), 1s) }
   tab.click("Lay on")
   wait_for_errand(tab)
